@@ -1,0 +1,15 @@
+// What the studio tells the server about a board.
+import ./units { Name, Width }
+
+// How the growth rings lie: along the width, across it, or some way that isn't known.
+pub type Cut = flat | quarter | mixed
+
+// The species that a board may be. There's only one if its species is known.
+pub type Candidates = List<Name> where 1 <= it.size <= 16
+
+pub data Description { at: Moment, candidates: Candidates, width: Width, cut: Cut, room: Name }
+
+pub data Board {
+  description: Description,
+  moved_at: Moment? = none,  // When it came to its room, unless it has always been there.
+}

@@ -1,0 +1,24 @@
+// Carries out a request on a draft of the State, which is discarded if the request is refused.
+import ./protocol { Request }
+import ./refusal { Refusal }
+import ./state { State }
+
+const max_time_ahead = 10m
+const max_time_behind = 24h * 366
+
+// Returns the answer, which is sent once the changes are on disk.
+pub fn run(edit state: State, request: Request, now: Moment) -> Text fails Refusal {
+  match request {
+    :describe(number, description) => {
+      check_clock(description.at, now)
+      state.describe(number, description)
+      "OK"
+    }
+  }
+}
+
+// A time in the future would stay a board's newest, and one from a clock that was reset would pass
+// for a much earlier visit.
+fn check_clock(at: Moment, now: Moment) fails Refusal {
+  if at > now + max_time_ahead or at < now - max_time_behind { fail :wrong_clock }
+}

@@ -1,0 +1,56 @@
+// Requests and replies as text. Each is one datagram, and README.md lists their fields.
+import time
+import ./board { Candidates, Cut, Description }
+import ./refusal { Refusal }
+import ./units { BoardNumber, Millimeters, Name, Width }
+
+pub const max_request_size = 1_200
+
+pub type Request = describe(BoardNumber, Description)
+
+// Returns a request's words, or none for any other datagram. Those get no reply, since two servers
+// that answered each other's errors would never stop.
+pub fn request_words(datagram: [u8]) -> List<Str>? {
+  words = (try datagram.utf8()).words().list()
+  if words is ["BOARD", ..] { words } else { none }
+}
+
+pub fn parse(words: [Str]) -> Request fails Refusal {
+  match words {
+    ["BOARD", number, at, species, width, cut, room] => :describe(
+      board_number(number),
+      Description {
+        at: moment(at),
+        candidates: candidates(species),
+        width: Width.of(number_in<Millimeters>(width, :bad_width)) else fail :bad_width,
+        cut: Cut.from_name(cut) else fail :bad_cut,
+        room: name(room),
+      },
+    )
+    else => fail :bad_fields
+  }
+}
+
+fn board_number(word: Str) -> BoardNumber fails Refusal {
+  BoardNumber.of(word.parse_digits(10) else fail :bad_board) else fail :bad_board
+}
+
+fn moment(word: Str) -> Moment fails Refusal { time.parse(word) else fail :bad_time }
+
+fn name(word: Str) -> Name fails Refusal { Name.of(word) else fail :bad_name }
+
+fn candidates(word: Str) -> Candidates fails Refusal {
+  Candidates.of(word.split(',').list().map(part => name(part))) else fail :bad_species
+}
+
+fn number_in<D: Decimal>(word: Str, refusal: Refusal) -> D fails Refusal {
+  D.read(word) else fail refusal
+}
+
+// A reply begins with its request's board and time as they were written, so that a meter can tell
+// it from a late reply to an earlier request. One that's missing or malformed is shown as "-".
+pub fn reply(words: [Str], answer: Str) -> Text {
+  number = if words.get(1) is some(word) and word.parse_digits(10) is not none { word } else { "-" }
+  at = if words.get(2) is some(word) and time.parse(word) is not none { word } else { "-" }
+  "{number} {at} {answer}\n"
+}

@@ -1,0 +1,27 @@
+fn parse_line(line: Str) -> Request { parse(line.words().list()) }
+
+test "a description is read field by field" {
+  expect parse_line("BOARD 17 1970-01-01T00:00:00-03:00 ipe,jatoba 240.5 quarter shed")
+    == :describe(17, Description {
+      at: Moment.epoch() + 3h,
+      candidates: ["ipe", "jatoba"],
+      width: 240.5,
+      cut: :quarter,
+      room: "shed",
+    })
+}
+
+test "a bad description is refused with the field that's at fault" {
+  at = "2027-01-09T10:00:00Z"
+  expect parse_line("BOARD 17 {at} ipe 240 flat") fails :bad_fields
+  expect parse_line("BOARD {each("-1", "x", "1000000000")} {at} ipe 240 flat shed") fails :bad_board
+  expect parse_line("BOARD 17 2027-01-09 ipe 240 flat shed") fails :bad_time
+  expect parse_line("BOARD 17 {at} ipe, 240 flat shed") fails :bad_name
+  expect parse_line("BOARD 17 {at} {"ipe,".repeat(16)}ipe 240 flat shed") fails :bad_species
+  expect parse_line("BOARD 17 {at} ipe {each("0", "5000.1", "1.25")} flat shed") fails :bad_width
+  expect parse_line("BOARD 17 {at} ipe 240 round shed") fails :bad_cut
+}
+
+test "a reply is never taken for a request" (words: List<Text>) {
+  expect request_words(reply(words.map(word => word[..]), "OK")) is none
+}

@@ -1,0 +1,14 @@
+// Why a request was refused. A refused request changes nothing.
+pub table Refusal | word: Str {
+  bad_fields      | "bad-fields"
+  bad_board       | "bad-board"
+  bad_time        | "bad-time"
+  bad_species     | "bad-species"
+  bad_width       | "bad-width"
+  bad_cut         | "bad-cut"
+  bad_name        | "bad-name"
+  wrong_clock     | "wrong-clock"
+  conflict        | "conflict"
+  superseded      | "superseded"
+  full            | "full"
+}

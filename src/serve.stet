@@ -1,0 +1,54 @@
+// Receives datagrams, and answers each request once what it changed is on disk.
+import error
+import net
+import tasks
+import server/rules
+import ./commands
+import ./protocol
+import ./refusal { Refusal }
+import ./state { database }
+
+// Beyond this, datagrams wait in the system's buffer or are dropped, and meters send them again.
+const max_requests_at_once = 64
+
+data Datagram { sender: net.Peer, bytes: List<u8> }
+
+// Runs until it's canceled or the socket fails.
+pub fn run(socket: net.Socket) {
+  tasks.workers<Datagram>(
+    max_tasks: max_requests_at_once,
+    limits: tasks.request_limits,
+    () => receive(socket),
+    datagram => handle(socket, datagram),
+  )
+}
+
+fn receive(socket: net.Socket) -> tasks.Next<Datagram> {
+  var bytes = List<u8>()
+  match Udp.receive(socket, edit bytes, protocol.max_request_size) {
+    :ok(_, sender) => :ok(Datagram { sender, bytes })
+    :refused | :timed_out => :not_yet
+    :closed | :canceled | :malformed => :done
+  }
+}
+
+fn handle(socket: net.Socket, datagram: Datagram) {
+  words = protocol.request_words(datagram.bytes) else return
+  answer = carry_out(words) catch e {
+    match e {
+      Refusal(refusal) => "ERR {refusal.word}"
+      error.Error(failure) => {
+        Log.line("can't save a change: {failure}")
+        "RETRY"
+      }
+    }
+  }
+
+  // If the reply is lost, the meter asks again.
+  _ = Udp.reply(socket, datagram.sender, protocol.reply(words, answer))
+}
+
+fn carry_out(words: [Str]) -> Text {
+  request = protocol.parse(words)
+  database.change(rules.no_caller(), (state, tx) => commands.run(edit state, request, tx.now))
+}

@@ -1,0 +1,13 @@
+// Names and measurements. Each one's range is part of its type, so it's checked where it's read.
+
+pub type BoardNumber = Int where 0 <= it <= 999_999_999
+
+pub type Millimeters = Decimal(1)
+pub type Width = Millimeters where 1 <= it <= 5_000
+
+// The name of a species, a room or a destination.
+pub type Name = Text where is_name(it), "must be 1 to 40 of a-z, 0-9 and -"
+
+fn is_name(text: Str) -> Bool {
+  1 <= text.size <= 40 and text.bytes.all(c => c is 'a'..='z' | '0'..='9' | '-')
+}

@@ -2,15 +2,17 @@
 import ./protocol { Request }
 import ./refusal { Refusal }
 import ./state { State }
+import ./tables { Tables }
 
 const max_time_ahead = 10m
 const max_time_behind = 24h * 366
 
 // Returns the answer, which is sent once the changes are on disk.
-pub fn run(edit state: State, request: Request, now: Moment) -> Text fails Refusal {
+pub fn run(edit state: State, tables: Tables, request: Request, now: Moment) -> Text fails Refusal {
   match request {
     :describe(number, description) => {
       check_clock(description.at, now)
+      _ = tables.room(description.room)
       state.describe(number, description)
       "OK"
     }

@@ -8,9 +8,18 @@ with scenarios
 
 const server_port: net.Port = 8090
 
+const arguments: [Str] = ["--listen", "127.0.0.1:8090", "--tables", "tables", "--data", "data"]
+
+// Wood settles at 15.8% in the shed, at 11.8% in the loft, at 6.5% in the dry room and in Brasília,
+// and at 13.6% in Santos.
+const files: [(Str, [u8])] = [
+  ("tables/rooms.csv", "name,celsius,humidity\nshed,26,80\nloft,26,65\ndry-room,26,33\n"),
+  ("tables/destinations.csv", "name,celsius,humidity\nbrasilia,26,33\nsantos,26,73\n"),
+]
+
 // The scenario starts 100 days after day 0, so that it can send readings from the past.
 fn with_server(scenario: fn()) {
-  scenarios.run(main, settings: ["--listen", "127.0.0.1:8090", "--data", "data"], () => {
+  scenarios.run(main, settings: arguments, files: files, () => {
     scenarios.move_clock(on_day(100) - Clock.now())
     udp_connect_to("meter", server_port)
     scenario()
@@ -85,5 +94,23 @@ test "SIGTERM stops the server cleanly" {
     since = checkpoint()
     send_sigterm()
     expect since.exit_codes() == [0]
+  })
+}
+
+test "a board's room has to be in the tables" {
+  with_server(() => {
+    expect describe(0, "ipe 200 flat attic") == "ERR no-such-room"
+  })
+}
+
+test "the server won't start with a bad table, and says where the fault is" {
+  with_server(() => {
+    send_sigterm()
+    scenarios.write_file("tables/rooms.csv", "name,celsius,humidity\nshed,26,180\n")
+    since = checkpoint()
+    start([])
+    expect since.exit_codes() == [2]
+    expect since.was_logged("tables/rooms.csv")
+      and since.was_logged("humidity: must be 0 to 100, on line 2")
   })
 }

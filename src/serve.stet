@@ -7,6 +7,7 @@ import ./commands
 import ./protocol
 import ./refusal { Refusal }
 import ./state { database }
+import ./tables { Tables }
 
 // Beyond this, datagrams wait in the system's buffer or are dropped, and meters send them again.
 const max_requests_at_once = 64
@@ -14,12 +15,12 @@ const max_requests_at_once = 64
 data Datagram { sender: net.Peer, bytes: List<u8> }
 
 // Runs until it's canceled or the socket fails.
-pub fn run(socket: net.Socket) {
+pub fn run(socket: net.Socket, tables: Tables) {
   tasks.workers<Datagram>(
     max_tasks: max_requests_at_once,
     limits: tasks.request_limits,
     () => receive(socket),
-    datagram => handle(socket, datagram),
+    datagram => handle(socket, tables, datagram),
   )
 }
 
@@ -32,9 +33,9 @@ fn receive(socket: net.Socket) -> tasks.Next<Datagram> {
   }
 }
 
-fn handle(socket: net.Socket, datagram: Datagram) {
+fn handle(socket: net.Socket, tables: Tables, datagram: Datagram) {
   words = protocol.request_words(datagram.bytes) else return
-  answer = carry_out(words) catch e {
+  answer = carry_out(tables, words) catch e {
     match e {
       Refusal(refusal) => "ERR {refusal.word}"
       error.Error(failure) => {
@@ -48,7 +49,10 @@ fn handle(socket: net.Socket, datagram: Datagram) {
   _ = Udp.reply(socket, datagram.sender, protocol.reply(words, answer))
 }
 
-fn carry_out(words: [Str]) -> Text {
+fn carry_out(tables: Tables, words: [Str]) -> Text {
   request = protocol.parse(words)
-  database.change(rules.no_caller(), (state, tx) => commands.run(edit state, request, tx.now))
+  database.change(
+    rules.no_caller(),
+    (state, tx) => commands.run(edit state, tables, request, tx.now),
+  )
 }

@@ -12,6 +12,7 @@ pub fn run(edit state: State, tables: Tables, request: Request, now: Moment) -> 
   match request {
     :describe(number, description) => {
       check_clock(description.at, now)
+      _ = tables.species_of(description.candidates)
       _ = tables.room(description.room)
       state.describe(number, description)
       "OK"

@@ -11,8 +11,10 @@ const server_port: net.Port = 8090
 const arguments: [Str] = ["--listen", "127.0.0.1:8090", "--tables", "tables", "--data", "data"]
 
 // Wood settles at 15.8% in the shed, at 11.8% in the loft, at 6.5% in the dry room and in Brasília,
-// and at 13.6% in Santos.
+// and at 13.6% in Santos. Ipê is a point drier than it reads, and pinho is a point wetter.
 const files: [(Str, [u8])] = [
+  ("tables/species.csv", "name,percent_per_degree\nipe,0.75\npinho,0.75\n"),
+  ("tables/corrections.csv", "species,reading,moisture\nipe,30,29\nipe,5,4\npinho,5,6\n"),
   ("tables/rooms.csv", "name,celsius,humidity\nshed,26,80\nloft,26,65\ndry-room,26,33\n"),
   ("tables/destinations.csv", "name,celsius,humidity\nbrasilia,26,33\nsantos,26,73\n"),
 ]
@@ -97,20 +99,34 @@ test "SIGTERM stops the server cleanly" {
   })
 }
 
-test "a board's room has to be in the tables" {
+test "a board's room and all of its candidates have to be in the tables" {
   with_server(() => {
     expect describe(0, "ipe 200 flat attic") == "ERR no-such-room"
+    expect describe(0, "ipe,oak 200 flat shed") == "ERR no-such-species"
+  })
+}
+
+// Expects the server to refuse to start with this table, and to log the problem.
+fn expect_bad_table(name: Str, contents: Str, problem: Str) {
+  with_server(() => {
+    send_sigterm()
+    scenarios.write_file("tables/{name}", contents)
+    since = checkpoint()
+    start([])
+    expect since.exit_codes() == [2]
+    expect since.was_logged("tables/{name}") and since.was_logged(problem)
   })
 }
 
 test "the server won't start with a bad table, and says where the fault is" {
-  with_server(() => {
-    send_sigterm()
-    scenarios.write_file("tables/rooms.csv", "name,celsius,humidity\nshed,26,180\n")
-    since = checkpoint()
-    start([])
-    expect since.exit_codes() == [2]
-    expect since.was_logged("tables/rooms.csv")
-      and since.was_logged("humidity: must be 0 to 100, on line 2")
-  })
+  places = "name,celsius,humidity\n"
+  corrections = "species,reading,moisture\nipe,5,5\n"
+  (name, contents, problem) = each(
+    ("rooms.csv", "{places}shed,26,180\n", "humidity: must be 0 to 100, on line 2"),
+    ("destinations.csv", "{places}rio,26,80\nrio,26,70\n", "is listed twice"),
+    ("corrections.csv", "{corrections}", "needs rows"),
+    ("corrections.csv", "{corrections}pinho,5,5\npinho,6,4\n", "never falls"),
+    ("corrections.csv", "{corrections}pinho,5,5\noak,5,5\n", "isn't in species.csv"),
+  )
+  expect_bad_table(name, contents, problem)
 }

@@ -8,6 +8,7 @@ pub table Refusal | word: Str {
   bad_cut         | "bad-cut"
   bad_name        | "bad-name"
   wrong_clock     | "wrong-clock"
+  no_such_species | "no-such-species"
   no_such_room    | "no-such-room"
   conflict        | "conflict"
   superseded      | "superseded"

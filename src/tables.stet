@@ -3,24 +3,74 @@ import csv
 import io
 import server/config
 import ./air
+import ./board { Candidates }
 import ./refusal { Refusal }
-import ./units { Celsius, Humidity, Moisture, Name }
+import ./species { Correction, Corrections, PerDegree, Species }
+import ./units { Celsius, Humidity, MeterValue, Moisture, Name }
 
 // A place is known by the moisture at which wood settles there.
-pub type Tables { rooms: Map<Name, Moisture>, destinations: Map<Name, Moisture> }
+pub type Tables {
+  species: Map<Name, Species>,
+  rooms: Map<Name, Moisture>,
+  destinations: Map<Name, Moisture>,
+}
+
+// Fails if any candidate is missing, since an answer that left one out could be too hopeful.
+pub fn Tables.species_of(self, candidates: Candidates) -> List<Species> fails Refusal {
+  claim if succeeds {
+    result.size == candidates.size
+      and every i in 0..candidates.size { @species.get(candidates[i]) == result[i] }
+  }
+
+  var found = List<Species>()
+  for name in candidates { found.push(@species.get(name) else fail :no_such_species) }
+
+  found
+}
 
 pub fn Tables.room(self, name: Name) -> Moisture fails Refusal {
   @rooms.get(name) else fail :no_such_room
 }
+
+data SpeciesRow { name: Name, percent_per_degree: PerDegree }
+SpeciesRow is csv.Csv
+
+data CorrectionRow { species: Name, reading: MeterValue, moisture: MeterValue }
+CorrectionRow is csv.Csv
 
 data PlaceRow { name: Name, celsius: Celsius, humidity: Humidity }
 PlaceRow is csv.Csv
 
 pub fn load(folder: Path) -> Tables {
   Tables {
+    species: read_species("{folder}/species.csv", "{folder}/corrections.csv"),
     rooms: read_places("{folder}/rooms.csv"),
     destinations: read_places("{folder}/destinations.csv"),
   }
+}
+
+fn read_species(file: Path, corrections_file: Path) -> Map<Name, Species> {
+  correction_rows = read_rows<CorrectionRow>(corrections_file)
+  var all = Map<Name, Species>()
+  for row in read_rows<SpeciesRow>(file) {
+    if all.has(row.name) { reject(file, "{row.name} is listed twice") }
+    corrections = corrections_for(row.name, correction_rows) else reject(
+      corrections_file,
+      "{row.name} needs rows, with moisture that never falls as the reading rises, and no reading twice",
+    )
+    all[row.name] = Species { per_degree: row.percent_per_degree, corrections }
+  }
+
+  if correction_rows.first_where(row => not all.has(row.species)) is some(stray) {
+    reject(corrections_file, "{stray.species} isn't in species.csv")
+  }
+
+  all
+}
+
+fn corrections_for(name: Name, rows: [CorrectionRow]) -> Corrections? {
+  own = rows.filter(row => row.species == name).sorted_by(row => row.reading)
+  Corrections.of(own.map(row => Correction { reading: row.reading, moisture: row.moisture }))
 }
 
 fn read_places(file: Path) -> Map<Name, Moisture> {

@@ -11,6 +11,9 @@ pub type Celsius = Degrees where -10 <= it <= 70
 pub type Percent = Decimal(1)
 pub type Humidity = Percent where 0 <= it <= 100
 
+// What a meter can show. Below 4 its pins aren't touching the wood, which mustn't pass for dry.
+pub type MeterValue = Percent where 4 <= it <= 100
+
 // The weight of the water in wood, as a share of the dry wood's. It can be over 100.
 pub type Moisture = Percent where 0 <= it <= 500
 

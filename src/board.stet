@@ -1,5 +1,5 @@
-// What the studio tells the server about a board.
-import ./units { Name, Width }
+// What the studio and its meters tell the server about a board.
+import ./units { Celsius, MeterValue, Name, Width }
 
 // How the growth rings lie: along the width, across it, or some way that isn't known.
 pub type Cut = flat | quarter | mixed
@@ -13,3 +13,7 @@ pub data Board {
   description: Description,
   moved_at: Moment? = none,  // When it came to its room, unless it has always been there.
 }
+
+// A reading is kept as the meter sent it, so a better table or a newly identified species also
+// applies to the board's past.
+pub data Reading { at: Moment, value: MeterValue, temperature: Celsius }

@@ -1,6 +1,7 @@
 // Carries out a request on a draft of the State, which is discarded if the request is refused.
 import ./protocol { Request }
 import ./refusal { Refusal }
+import ./report
 import ./state { State }
 import ./tables { Tables }
 
@@ -16,6 +17,13 @@ pub fn run(edit state: State, tables: Tables, request: Request, now: Moment) -> 
       _ = tables.room(description.room)
       state.describe(number, description)
       "OK"
+    }
+    :measure(number, reading, destination) => {
+      check_clock(reading.at, now)
+      candidates = tables.species_of(state.board(number).description.candidates)
+      _ = tables.destination(destination)
+      state.record(number, reading)
+      protocol.report_text(report.of(reading, state.history(number), candidates))
     }
   }
 }

@@ -1,4 +1,5 @@
 // These tests run the real main on a simulated network, disk and clock.
+import tasks
 import time
 import server/scenarios {
   checkpoint, day, power_loss, send_sigterm, set_disk_fault, start, udp_connect_to, write_bytes,
@@ -45,6 +46,16 @@ fn ask(command: Str, at: Moment, fields: Str, meter: Str = "meter") -> Text {
 }
 
 fn describe(day_number: Int, fields: Str) -> Text { ask("BOARD", on_day(day_number), fields) }
+
+// Sends a reading that was taken at 20 °C.
+fn measure(
+  day_number: Int,
+  value: Str,
+  destination: Str = "brasilia",
+  meter: Str = "meter",
+) -> Text {
+  ask("READ", on_day(day_number), "{value} 20 {destination}", meter)
+}
 
 test "a reply names its request, as far as that can be read" {
   with_server(() => {
@@ -129,4 +140,61 @@ test "the server won't start with a bad table, and says where the fault is" {
     ("corrections.csv", "{corrections}pinho,5,5\noak,5,5\n", "isn't in species.csv"),
   )
   expect_bad_table(name, contents, problem)
+}
+
+test "a reading is corrected for its species and temperature" {
+  with_server(() => {
+    expect describe(0, "ipe 200 flat shed") == "OK"
+    expect ask("READ", on_day(0), "23 40 brasilia").contains(" moisture=19.0 ")
+  })
+}
+
+test "a refused reading isn't counted" {
+  with_server(() => {
+    expect measure(0, "20") == "ERR no-such-board"
+    expect describe(0, "ipe 200 flat shed") == "OK"
+    expect measure(1, "20", "atlantis") == "ERR no-such-destination"
+    expect measure(each(-300, 101), "20") == "ERR wrong-clock"
+    expect measure(2, "20").ends_with(" readings=1")
+    expect measure(2, "21") == "ERR conflict"
+  })
+}
+
+test "copies of a reading that arrive together count once" {
+  with_server(() => {
+    expect describe(0, "ipe 200 flat shed") == "OK"
+    for i in 0..3 { udp_connect_to("meter-{i}", server_port) }
+
+    replies =
+      simulate(only: [], () => tasks.map_index(3, i => measure(0, "20", meter: "meter-{i}")))
+    expect replies.all(reply => reply.ends_with(" readings=1"))
+  })
+}
+
+test "readings that arrive together all count" {
+  with_server(() => {
+    expect describe(0, "ipe 200 flat shed") == "OK"
+    for i in 0..3 { udp_connect_to("meter-{i}", server_port) }
+
+    replies =
+      simulate(only: [], () => tasks.map_index(3, i => measure(i, "20", meter: "meter-{i}")))
+    expect replies.map(reply => reply.last_bytes(2)).sorted() == ["=1", "=2", "=3"]
+  })
+}
+
+test "whatever fails, an answered reading is kept, and one that's sent again counts once" {
+  with_server(() => {
+    expect describe(0, "ipe 200 flat shed") == "OK"
+    was_answered = simulate(() => measure(0, "20")).ends_with(" readings=1")
+
+    udp_connect_to("other", server_port)
+    if not was_answered {
+      expect measure(0, "20", meter: "other").ends_with(" readings=1")
+    }
+
+    power_loss()
+    start([])
+    expect measure(1, "19", meter: "other").ends_with(" readings=2")
+    expect measure(0, "20", meter: "other").ends_with(" readings=2")
+  })
 }

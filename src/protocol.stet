@@ -1,18 +1,22 @@
 // Requests and replies as text. Each is one datagram, and README.md lists their fields.
 import time
-import ./board { Candidates, Cut, Description }
+import ./board { Candidates, Cut, Description, Reading }
 import ./refusal { Refusal }
-import ./units { BoardNumber, Millimeters, Name, Width }
+import ./report { Report }
+import ./span { Span }
+import ./units { BoardNumber, Celsius, Degrees, MeterValue, Millimeters, Name, Percent, Width }
 
 pub const max_request_size = 1_200
 
-pub type Request = describe(BoardNumber, Description)
+pub type Request =
+  | describe(BoardNumber, Description)
+  | measure(BoardNumber, Reading, destination: Name)
 
 // Returns a request's words, or none for any other datagram. Those get no reply, since two servers
 // that answered each other's errors would never stop.
 pub fn request_words(datagram: [u8]) -> List<Str>? {
   words = (try datagram.utf8()).words().list()
-  if words is ["BOARD", ..] { words } else { none }
+  if words is ["BOARD" | "READ", ..] { words } else { none }
 }
 
 pub fn parse(words: [Str]) -> Request fails Refusal {
@@ -26,6 +30,16 @@ pub fn parse(words: [Str]) -> Request fails Refusal {
         cut: Cut.from_name(cut) else fail :bad_cut,
         room: name(room),
       },
+    )
+    ["READ", number, at, value, temperature, destination] => :measure(
+      board_number(number),
+      Reading {
+        at: moment(at),
+        value: MeterValue.of(number_in<Percent>(value, :bad_reading)) else fail :bad_reading,
+        temperature: Celsius.of(number_in<Degrees>(temperature, :bad_temperature))
+          else fail :bad_temperature,
+      },
+      name(destination),
     )
     else => fail :bad_fields
   }
@@ -53,4 +67,12 @@ pub fn reply(words: [Str], answer: Str) -> Text {
   number = if words.get(1) is some(word) and word.parse_digits(10) is not none { word } else { "-" }
   at = if words.get(2) is some(word) and time.parse(word) is not none { word } else { "-" }
   "{number} {at} {answer}\n"
+}
+
+pub fn report_text(report: Report) -> Text {
+  "OK moisture={span_text(report.moisture)} readings={report.readings}"
+}
+
+fn span_text<T: Shown + Equal>(span: Span<T>) -> Text {
+  if span.low == span.high { "{span.low}" } else { "{span.low}..{span.high}" }
 }

@@ -22,6 +22,21 @@ test "a bad description is refused with the field that's at fault" {
   expect parse_line("BOARD 17 {at} ipe 240 round shed") fails :bad_cut
 }
 
+test "a reading is read field by field" {
+  expect parse_line("READ 17 1970-01-01T00:00:01Z 18.5 -2 madrid")
+    == :measure(17, Reading { at: Moment.epoch() + 1s, value: 18.5, temperature: -2 }, "madrid")
+}
+
+test "a bad reading is refused with the field that's at fault" {
+  head = "READ 17 2027-01-09T10:00:00Z"
+  expect parse_line("{head} 18 25") fails :bad_fields
+  expect parse_line(
+    "{head} {each("0", "3.9", "100.1", "NaN", "1e99")} 25 madrid"
+  ) fails :bad_reading
+  expect parse_line("{head} 18 {each("-10.1", "77", "warm")} madrid") fails :bad_temperature
+  expect parse_line("{head} 18 25 Madrid") fails :bad_name
+}
+
 test "a reply is never taken for a request" (words: List<Text>) {
   expect request_words(reply(words.map(word => word[..]), "OK")) is none
 }

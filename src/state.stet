@@ -1,20 +1,39 @@
 // The saved data, and the rules that every change to it follows.
 import server/saved_state
 import server/store
-import ./board { Board, Description }
+import ./board { Board, Description, Reading }
 import ./refusal { Refusal }
 import ./units { BoardNumber }
 
 const max_boards = 100_000
+const max_readings = 1_000_000
+const max_readings_per_board = 10_000
 
-pub type State { boards: store.Table<BoardNumber, Board> = store.Table() }
+pub type State {
+  boards: store.Table<BoardNumber, Board> = store.Table(),
+  readings: store.Table<(BoardNumber, Moment), Reading> = store.Table(),
+}
 
 pub State is store.Tables
 
 pub const database = saved_state.Database<State>.new()
 
 pub State is saved_state.Stored {
-  fn rules(_before: State, _after: State, edit _tx: saved_state.Tx) {}
+  fn rules(before: State, after: State, edit tx: saved_state.Tx) {
+    are_fixed = after.readings.all_old_rows(before.readings, _ => false)
+    kept_fixed = tx.keeps_rule("a reading is never changed or removed", are_fixed)
+    proved require kept_fixed
+
+    // Keys are unique, so this leaves no place for a second copy of a reading.
+    are_under_own_time =
+      after.readings.all_changes(before.readings, (key, _, row) => row?.at == key.1)
+    kept_once = tx.keeps_rule("a reading is saved under its own time", are_under_own_time)
+    proved require kept_once
+  }
+}
+
+pub fn State.board(self, number: BoardNumber) -> Board {
+  @boards.get(number) else fail Refusal.no_such_board
 }
 
 // Adds a board, or replaces its description by a later one. Going by the sender's time, and not by
@@ -32,4 +51,32 @@ pub fn State.describe(edit self, number: BoardNumber, description: Description) 
   has_moved = description.room != known.description.room
   moved_at = if has_moved { some(description.at) } else { known.moved_at }
   @boards.put(number, Board { description, moved_at })
+}
+
+// Adds a reading to a board's history, unless it's there already.
+pub fn State.record(edit self, number: BoardNumber, reading: Reading) {
+  // A reading that's accepted is in the history, and no other reading is touched.
+  claim if succeeds { @readings.row((number, reading.at)) == reading }
+  claim @readings.differs_only_at(old @readings, (number, reading.at))
+
+  // A retransmission is accepted, and changes nothing.
+  claim if (old @readings).row((number, reading.at)) == reading {
+    succeeds and identical(self, old self)
+  }
+
+  if @readings.get((number, reading.at)) is some(known) {
+    if known != reading { fail Refusal.conflict }
+    return
+  }
+
+  if @readings.size() >= max_readings or @readings.count_under(number) >= max_readings_per_board {
+    fail Refusal.full
+  }
+
+  @readings.insert((number, reading.at), reading)
+}
+
+// Returns a board's readings, oldest first.
+pub fn State.history(self, number: BoardNumber) -> List<Reading> {
+  @readings.all().under(number).values()
 }

@@ -23,3 +23,53 @@ test "a repeated, delayed or conflicting description changes nothing" {
   expect state.describe(7, stored_in("shed", 2)) fails :conflict
   expect state.boards.get(7) == Board { description: stored_in("loft", 2) }
 }
+
+fn reading_on(day: Int, value: units.MeterValue = 15) -> Reading {
+  Reading { at: on_day(day), value, temperature: 20 }
+}
+
+type FewDays = Int where 0 <= it <= 5
+
+test "a history has each reading once, however they arrive" (arrivals: List<(Bool, FewDays)>) {
+  var state = State {}
+  for (is_ours, day) in arrivals {
+    state.record(if is_ours { 7 } else { 8 }, reading_on(day))
+  }
+
+  days = [0, 1, 2, 3, 4, 5].filter(day => arrivals.any(it => it.0 and it.1 == day))
+  expect state.history(7) == days.map(day => reading_on(day))
+}
+
+test "a different reading with the same time is refused" {
+  var state = State {}
+  state.record(7, reading_on(1, 15))
+  expect state.record(7, reading_on(1, 16)) fails :conflict
+  expect state.history(7) == [reading_on(1, 15)]
+}
+
+test "a board whose history is full still accepts a retransmission" {
+  var state = State {}
+  for day in 0..max_readings_per_board { state.record(7, reading_on(day)) }
+
+  expect state.record(7, reading_on(-1)) fails :full
+  state.record(7, reading_on(0))
+  state.record(8, reading_on(0))
+}
+
+// Returns whether the rules allow this edit, when board 7 has a reading on day 1.
+fn is_allowed(make_edit: fn(edit State)) -> Bool {
+  var before = State {}
+  before.record(7, reading_on(1))
+
+  var after = copy before, tx = saved_state.fake_tx("", Moment.epoch())
+  make_edit(edit after)
+  saved_state.run_rules(before, after, edit tx)
+  tx.broken_rule is none
+}
+
+test "the rules refuse to change, remove or copy a reading" {
+  expect is_allowed(state => state.readings.put((7, on_day(2)), reading_on(2)))
+  expect not is_allowed(state => state.readings.put((7, on_day(1)), reading_on(1, 16)))
+  expect not is_allowed(state => state.readings.remove((7, on_day(1))))
+  expect not is_allowed(state => state.readings.put((7, on_day(2)), reading_on(1)))
+}

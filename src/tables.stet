@@ -32,6 +32,10 @@ pub fn Tables.room(self, name: Name) -> Moisture fails Refusal {
   @rooms.get(name) else fail :no_such_room
 }
 
+pub fn Tables.destination(self, name: Name) -> Moisture fails Refusal {
+  @destinations.get(name) else fail :no_such_destination
+}
+
 data SpeciesRow { name: Name, percent_per_degree: PerDegree }
 SpeciesRow is csv.Csv
 

@@ -1,7 +1,7 @@
 // Carries out a request on a draft of the State, which is discarded if the request is refused.
 import ./protocol { Request }
 import ./refusal { Refusal }
-import ./report
+import ./report { Facts }
 import ./state { State }
 import ./tables { Tables }
 
@@ -20,10 +20,16 @@ pub fn run(edit state: State, tables: Tables, request: Request, now: Moment) -> 
     }
     :measure(number, reading, destination) => {
       check_clock(reading.at, now)
-      candidates = tables.species_of(state.board(number).description.candidates)
-      _ = tables.destination(destination)
+      board = state.board(number)
       state.record(number, reading)
-      protocol.report_text(report.of(reading, state.history(number), candidates))
+      facts = Facts {
+        board,
+        history: state.history(number),
+        candidates: tables.species_of(board.description.candidates),
+        destination: tables.destination(destination),
+      }
+
+      protocol.report_text(report.of(reading, facts))
     }
   }
 }

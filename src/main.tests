@@ -14,7 +14,10 @@ const arguments: [Str] = ["--listen", "127.0.0.1:8090", "--tables", "tables", "-
 // Wood settles at 15.8% in the shed, at 11.8% in the loft, at 6.5% in the dry room and in Brasília,
 // and at 13.6% in Santos. Ipê is a point drier than it reads, and pinho is a point wetter.
 const files: [(Str, [u8])] = [
-  ("tables/species.csv", "name,percent_per_degree\nipe,0.75\npinho,0.75\n"),
+  (
+    "tables/species.csv",
+    "name,percent_per_degree,fiber_saturation,radial,tangential\nipe,0.75,25,6,8\npinho,0.75,30,4,7\n",
+  ),
   ("tables/corrections.csv", "species,reading,moisture\nipe,30,29\nipe,5,4\npinho,5,6\n"),
   ("tables/rooms.csv", "name,celsius,humidity\nshed,26,80\nloft,26,65\ndry-room,26,33\n"),
   ("tables/destinations.csv", "name,celsius,humidity\nbrasilia,26,33\nsantos,26,73\n"),
@@ -196,5 +199,20 @@ test "whatever fails, an answered reading is kept, and one that's sent again cou
     start([])
     expect measure(1, "19", meter: "other").ends_with(" readings=2")
     expect measure(0, "20", meter: "other").ends_with(" readings=2")
+  })
+}
+
+// From 19% to 6.5%, flat-sawn ipê goes from 98.08% to 94.08% of its green width.
+test "the change in width depends on the cut, and covers every candidate" {
+  (description, expected) = each(
+    ("ipe 200 flat", "moisture=19.0 width-change=-8.2"),
+    ("ipe 200 quarter", "moisture=19.0 width-change=-6.1"),
+    ("ipe 200 mixed", "moisture=19.0 width-change=-8.2..-6.1"),
+    ("pinho 200 flat", "moisture=21.0 width-change=-6.9"),
+    ("pinho,ipe 200 flat", "moisture=19.0..21.0 width-change=-8.2..-6.9"),
+  )
+  with_server(() => {
+    expect describe(0, "{description} shed") == "OK"
+    expect measure(0, "20").ends_with(" {expected} readings=1")
   })
 }

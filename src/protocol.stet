@@ -70,7 +70,9 @@ pub fn reply(words: [Str], answer: Str) -> Text {
 }
 
 pub fn report_text(report: Report) -> Text {
-  "OK moisture={span_text(report.moisture)} readings={report.readings}"
+  moisture = span_text(report.moisture)
+  width_change = span_text(report.width_change)
+  "OK moisture={moisture} width-change={width_change} readings={report.readings}"
 }
 
 fn span_text<T: Shown + Equal>(span: Span<T>) -> Text {

@@ -1,4 +1,5 @@
 // One species, and how a meter's reading is corrected for it.
+import ./movement { Movement }
 import ./units { Celsius, MeterValue, Moisture, Percent }
 
 // A species' corrections are for wood at this temperature.
@@ -21,7 +22,7 @@ fn is_rising(rows: [Correction]) -> Bool {
   }
 }
 
-pub data Species { per_degree: PerDegree, corrections: Corrections }
+pub data Species { per_degree: PerDegree, corrections: Corrections, movement: Movement }
 
 pub fn Species.moisture(self, value: MeterValue, temperature: Celsius) -> Moisture {
   look_up(@corrections, at_table_temperature(value, temperature, @per_degree))

@@ -1,3 +1,5 @@
+const wood: Movement = Movement { fiber_saturation: 30, radial: 4, tangential: 8 }
+
 fn sample() -> Species {
   Species {
     per_degree: 0.75,
@@ -6,6 +8,7 @@ fn sample() -> Species {
       Correction { reading: 12, moisture: 10 },
       Correction { reading: 24, moisture: 19 },
     ],
+    movement: wood,
   }
 }
 
@@ -34,8 +37,18 @@ test "a table has to rise" {
 }
 
 test "the most extreme tables and readings are in range" {
-  wettest = Species { per_degree: 1.5, corrections: [Correction { reading: 4, moisture: 100 }] }
+  wettest = Species {
+    per_degree: 1.5,
+    corrections: [Correction { reading: 4, moisture: 100 }],
+    movement: wood,
+  }
+
   expect wettest.moisture(100, -10) == 277.8
-  driest = Species { per_degree: 1.5, corrections: [Correction { reading: 100, moisture: 4 }] }
+  driest = Species {
+    per_degree: 1.5,
+    corrections: [Correction { reading: 100, moisture: 4 }],
+    movement: wood,
+  }
+
   expect driest.moisture(4, 70) == 0.1
 }

@@ -4,6 +4,7 @@ import io
 import server/config
 import ./air
 import ./board { Candidates }
+import ./movement { FiberSaturation, Movement, Shrinkage }
 import ./refusal { Refusal }
 import ./species { Correction, Corrections, PerDegree, Species }
 import ./units { Celsius, Humidity, MeterValue, Moisture, Name }
@@ -36,7 +37,14 @@ pub fn Tables.destination(self, name: Name) -> Moisture fails Refusal {
   @destinations.get(name) else fail :no_such_destination
 }
 
-data SpeciesRow { name: Name, percent_per_degree: PerDegree }
+data SpeciesRow {
+  name: Name,
+  percent_per_degree: PerDegree,
+  fiber_saturation: FiberSaturation,
+  radial: Shrinkage,
+  tangential: Shrinkage,
+}
+
 SpeciesRow is csv.Csv
 
 data CorrectionRow { species: Name, reading: MeterValue, moisture: MeterValue }
@@ -62,7 +70,13 @@ fn read_species(file: Path, corrections_file: Path) -> Map<Name, Species> {
       corrections_file,
       "{row.name} needs rows, with moisture that never falls as the reading rises, and no reading twice",
     )
-    all[row.name] = Species { per_degree: row.percent_per_degree, corrections }
+    movement = Movement {
+      fiber_saturation: row.fiber_saturation,
+      radial: row.radial,
+      tangential: row.tangential,
+    }
+
+    all[row.name] = Species { per_degree: row.percent_per_degree, corrections, movement }
   }
 
   if correction_rows.first_where(row => not all.has(row.species)) is some(stray) {

@@ -26,10 +26,12 @@ pub fn run(edit state: State, tables: Tables, request: Request, now: Moment) -> 
         board,
         history: state.history(number),
         candidates: tables.species_of(board.description.candidates),
+        room: tables.room(board.description.room),
         destination: tables.destination(destination),
       }
 
-      protocol.report_text(report.of(reading, facts))
+      answer = report.of(reading, facts)
+      protocol.report_text(answer, tables.best_room_for(answer.limit))
     }
   }
 }

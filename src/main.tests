@@ -20,7 +20,10 @@ const files: [(Str, [u8])] = [
   ),
   ("tables/corrections.csv", "species,reading,moisture\nipe,30,29\nipe,5,4\npinho,5,6\n"),
   ("tables/rooms.csv", "name,celsius,humidity\nshed,26,80\nloft,26,65\ndry-room,26,33\n"),
-  ("tables/destinations.csv", "name,celsius,humidity\nbrasilia,26,33\nsantos,26,73\n"),
+  (
+    "tables/destinations.csv",
+    "name,celsius,humidity\nbrasilia,26,33\nsantos,26,73\natacama,26,10\n",
+  ),
 ]
 
 // The scenario starts 100 days after day 0, so that it can send readings from the past.
@@ -214,5 +217,45 @@ test "the change in width depends on the cut, and covers every candidate" {
   with_server(() => {
     expect describe(0, "{description} shed") == "OK"
     expect measure(0, "20").ends_with(" {expected} readings=1")
+  })
+}
+
+test "a board is ready at its second dry visit, and a retransmission isn't one" {
+  with_server(() => {
+    expect describe(0, "ipe 200 flat dry-room") == "OK"
+    first = measure(0, "9.5")
+    expect first == "CONFIRM limit=8.5 moisture=8.5 width-change=-1.4 readings=1"
+    expect measure(0, "9.5") == first
+    expect ask("READ", on_day(0) + 5s, "9.5 20 brasilia").starts_with("CONFIRM ")
+    expect measure(1, "9.5") == "READY limit=8.5 moisture=8.5 width-change=-1.4 readings=3"
+  })
+}
+
+test "a late copy of a dry reading doesn't hide a newer wet one" {
+  with_server(() => {
+    expect describe(0, "ipe 200 flat shed") == "OK"
+    _ = measure(0, "9")
+    expect measure(1, "9").starts_with("READY ")
+    expect measure(2, "12").starts_with("DRIER-ROOM ")
+    expect measure(1, "9").starts_with("DRIER-ROOM ")
+  })
+}
+
+test "whether a room is dry enough depends on the destination" {
+  with_server(() => {
+    expect describe(0, "ipe 200 flat loft") == "OK"
+    expect measure(0, "20", "santos").starts_with("MEASURE-AGAIN limit=15.6 ")
+    expect measure(0, "20", "brasilia").starts_with("DRIER-ROOM try=dry-room limit=8.5 ")
+    expect measure(0, "20", "atacama").starts_with("DRIER-ROOM limit=4.4 ")
+  })
+}
+
+test "naming a board's species applies to its earlier readings" {
+  with_server(() => {
+    expect describe(0, "ipe,pinho 200 flat shed") == "OK"
+    _ = measure(0, "9")
+    expect measure(1, "9").starts_with("DRIER-ROOM ")
+    expect describe(2, "ipe 200 flat shed") == "OK"
+    expect measure(1, "9").starts_with("READY ")
   })
 }

@@ -69,10 +69,22 @@ pub fn reply(words: [Str], answer: Str) -> Text {
   "{number} {at} {answer}\n"
 }
 
-pub fn report_text(report: Report) -> Text {
+// `best_room` is what to suggest if the board needs a drier one.
+pub fn report_text(report: Report, best_room: Name?) -> Text {
+  verdict: Text = match report.verdict {
+    :ready => "READY"
+    :needs_drier_room => if best_room is some(room) {
+      "DRIER-ROOM try={room}"
+    } else {
+      "DRIER-ROOM"
+    }
+    :needs_confirming => "CONFIRM"
+    :needs_readings => "MEASURE-AGAIN"
+  }
+
   moisture = span_text(report.moisture)
   width_change = span_text(report.width_change)
-  "OK moisture={moisture} width-change={width_change} readings={report.readings}"
+  "{verdict} limit={report.limit} moisture={moisture} width-change={width_change} readings={report.readings}"
 }
 
 fn span_text<T: Shown + Equal>(span: Span<T>) -> Text {

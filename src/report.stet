@@ -1,18 +1,28 @@
 // What the server tells a meter about one reading.
 import ./board { Board, Reading }
+import ./readiness
 import ./span { Span }
 import ./species { Species }
-import ./units { Millimeters, Moisture }
+import ./units { Millimeters, Moisture, Percent }
 
 // All that's known about a board, with its names looked up in the tables.
 pub data Facts {
   board: Board,
   history: List<Reading>,
   candidates: List<Species>,
-  destination: Moisture,  // What wood settles at there.
+  room: Moisture,         // What wood settles at in its room.
+  destination: Moisture,  // The same for its destination.
 } where not candidates.is_empty()
 
+pub type Verdict =
+  | ready
+  | needs_drier_room
+  | needs_confirming  // It looks dry, but has only had one dry visit.
+  | needs_readings
+
 pub data Report {
+  verdict: Verdict,
+  limit: Percent,  // The most moisture that the board may have.
   readings: Size,  // How many the board has had.
   moisture: Span<Moisture>,
   width_change: Span<Millimeters>,  // From this reading until it has settled at its destination.
@@ -20,6 +30,31 @@ pub data Report {
 
 // The reading has to be in the history already.
 pub fn of(reading: Reading, facts: Facts) -> Report {
+  spec limit = facts.destination + 2
+  spec is_ready = readiness.has_two_dry_visits(facts.history, facts.candidates, limit)
+
+  claim (result.verdict is :ready) == is_ready
+  claim (result.verdict is :needs_drier_room) == (not is_ready and facts.room >= limit)
+
+  // A board is never called ready on one reading alone, nor while its newest is too wet.
+  claim if result.verdict is :ready {
+    any first in facts.history {
+      any second in facts.history {
+        second.at - first.at >= 12h
+          and readiness.reads_dry(first, facts.candidates, limit)
+          and readiness.reads_dry(second, facts.candidates, limit)
+      }
+    }
+  }
+
+  claim if result.verdict is :ready {
+    every newest in facts.history {
+      if every other in facts.history { other.at <= newest.at } {
+        readiness.reads_dry(newest, facts.candidates, limit)
+      }
+    }
+  }
+
   // The ranges cover every candidate.
   claim every species in facts.candidates {
     result.moisture.covers(species.moisture(reading.value, reading.temperature))
@@ -32,10 +67,23 @@ pub fn of(reading: Reading, facts: Facts) -> Report {
   moistures = facts.candidates.map(species => species.moisture(reading.value, reading.temperature))
   changes = facts.candidates.flat_map(species => width_changes(species, reading, facts))
   Report {
+    verdict: verdict(facts),
+    limit: readiness.limit_for(facts.destination),
     readings: facts.history.size,
     moisture: span.covering(moistures),
     width_change: span.covering(changes),
   }
+}
+
+fn verdict(facts: Facts) -> Verdict {
+  limit = readiness.limit_for(facts.destination)
+  if readiness.is_ready(facts.history, facts.candidates, limit) { return :ready }
+  if not readiness.can_dry(facts.room, limit) { return :needs_drier_room }
+  if readiness.is_last_visit_dry(facts.history, facts.candidates, limit) {
+    return :needs_confirming
+  }
+
+  :needs_readings
 }
 
 // There's one for each way in which the board's rings may lie.

@@ -5,9 +5,10 @@ import server/config
 import ./air
 import ./board { Candidates }
 import ./movement { FiberSaturation, Movement, Shrinkage }
+import ./readiness
 import ./refusal { Refusal }
 import ./species { Correction, Corrections, PerDegree, Species }
-import ./units { Celsius, Humidity, MeterValue, Moisture, Name }
+import ./units { Celsius, Humidity, MeterValue, Moisture, Name, Percent }
 
 // A place is known by the moisture at which wood settles there.
 pub type Tables {
@@ -31,6 +32,13 @@ pub fn Tables.species_of(self, candidates: Candidates) -> List<Species> fails Re
 
 pub fn Tables.room(self, name: Name) -> Moisture fails Refusal {
   @rooms.get(name) else fail :no_such_room
+}
+
+// Returns the driest room, if it can dry a board to the limit.
+pub fn Tables.best_room_for(self, limit: Percent) -> Name? {
+  rooms = @rooms.entry_list()
+  driest = try rooms.min_by(room => room.value)
+  if readiness.can_dry(driest.value, limit) { driest.key } else { none }
 }
 
 pub fn Tables.destination(self, name: Name) -> Moisture fails Refusal {

@@ -1,0 +1,61 @@
+// Whether a board is dry enough now.
+//
+// Readings that are taken close together, as at several spots on a board, are one visit. A visit is
+// only as dry as its wettest reading.
+import ./board { Reading }
+import ./species { Species }
+import ./units { Moisture, Percent }
+
+// A visit ends with its newest reading, and lasts just under this long.
+pub const visit_length = 12h
+
+const margin: Percent = 2
+
+// Returns the most moisture that a board may have, if wood settles at this at its destination.
+pub fn limit_for(destination: Moisture) -> Percent { destination + margin }
+
+// Wood only ever gets close to the moisture at which it settles, so that has to be under the limit.
+pub fn can_dry(room: Moisture, limit: Percent) -> Bool { room < limit }
+
+// A board is ready once it has been dry at its last two visits, whichever candidate it is.
+pub fn is_ready(history: [Reading], candidates: [Species], limit: Percent) -> Bool {
+  claim result == has_two_dry_visits(history, candidates, limit)
+
+  newest = history.max_by(reading => reading.at) else return false
+  earlier = history.filter(reading => newest.at - reading.at >= visit_length)
+  previous = earlier.max_by(reading => reading.at) else return false
+  is_dry_from_visit(previous.at, history, candidates, limit)
+}
+
+pub fn is_last_visit_dry(history: [Reading], candidates: [Species], limit: Percent) -> Bool {
+  newest = history.max_by(reading => reading.at) else return false
+  is_dry_from_visit(newest.at, history, candidates, limit)
+}
+
+// Tests the visit that ended at `end`, and every later reading.
+fn is_dry_from_visit(
+  end: Moment,
+  history: [Reading],
+  candidates: [Species],
+  limit: Percent,
+) -> Bool {
+  history.all(
+    reading => end - reading.at >= visit_length
+      or candidates.all(species => species.moisture(reading.value, reading.temperature) <= limit)
+  )
+}
+
+// Two readings are 12 hours apart, and none has been too wet since 12 hours before the first.
+pub spec fn has_two_dry_visits(history: [Reading], candidates: [Species], limit: Percent) -> Bool {
+  any first in history {
+    (any second in history { second.at - first.at >= 12h }) and every reading in history {
+      if first.at - reading.at < 12h { reads_dry(reading, candidates, limit) }
+    }
+  }
+}
+
+pub spec fn reads_dry(reading: Reading, candidates: [Species], limit: Percent) -> Bool {
+  every species in candidates {
+    species.moisture(reading.value, reading.temperature) <= limit
+  }
+}

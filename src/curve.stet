@@ -1,0 +1,88 @@
+// Fits a drying curve to a board's history, as one species in one room.
+//
+// Each day, wood loses a fixed share of the moisture that it has above the room's equilibrium. So
+// the logarithm of that excess falls in a straight line, whose slope is what's fitted.
+import time
+import ./board { Reading }
+import ./readiness { visit_length }
+import ./species { Species }
+import ./units { Moisture, Percent }
+
+const day = 24h
+
+// Thick wood dries ever more slowly than the curve says, so the fit only uses recent visits. It
+// uses older ones if it has to, to have enough to outvote a bad one.
+const fit_period = day * 60
+const enough_visits = 5
+
+// A board that has got no drier in this time has stalled, whatever the table says about its room.
+const stall_time = day * 21
+
+// A curve that takes longer than this is too flat to give a date.
+const max_days_to_dry = 3_650.0
+
+pub type Forecast = dry_on(time.Date) | too_early | stalled
+
+data Visit { end: Moment, wettest: Moisture }
+
+// The history has to be in order of time.
+pub fn forecast(history: [Reading], species: Species, room: Moisture, limit: Percent) -> Forecast {
+  proved require room < limit
+
+  visits = visits_in(history, species)
+  last = visits.first() else return :too_early
+  if last.wettest <= limit { return :dry_on(time.date(last.end)) }
+
+  long_ago = visits.first_where(visit => last.end - visit.end >= stall_time)
+  if long_ago is some(visit) and visit.wettest <= last.wettest { return :stalled }
+
+  rate = drying_rate(recent(visits), room) else return :too_early
+  to_lose = log_excess(last.wettest, room) - log_excess(limit, room)
+  if to_lose > rate * max_days_to_dry {
+    return if long_ago is none { :too_early } else { :stalled }
+  }
+
+  seconds = (to_lose / rate * day.float_seconds()).to_int() else panic("that's at most ten years")
+  :dry_on(time.date(last.end + Duration.from_seconds(seconds)))
+}
+
+// Returns the newest first.
+fn visits_in(history: [Reading], species: Species) -> List<Visit> {
+  var visits = List<Visit>()
+  for reading in reverse history {
+    moisture = species.moisture(reading.value, reading.temperature)
+    if edit visits.last() is some(visit) and visit.end - reading.at < visit_length {
+      visit.wettest = max(visit.wettest, moisture)
+    } else {
+      visits.push(Visit { end: reading.at, wettest: moisture })
+    }
+  }
+
+  visits
+}
+
+fn recent(visits: [Visit]) -> [Visit] {
+  in_period = visits.count(visit => visits[0].end - visit.end <= fit_period)
+  visits.first_items(max(in_period, enough_visits))
+}
+
+// Returns how far the logarithm falls in a day, or none if there aren't two visits to go by.
+//
+// This is the median slope over all pairs of visits (the Theil-Sen fit). Old beams are full of
+// nails, and one pin on a nail would drag a least-squares line far off.
+fn drying_rate(visits: [Visit], room: Moisture) -> F64? {
+  on_curve = visits.filter(visit => visit.wettest > room)
+  var rates = List<F64>()
+  for index, later in on_curve {
+    for earlier in on_curve[index + 1..] {
+      fall = log_excess(earlier.wettest, room) - log_excess(later.wettest, room)
+      rates.push(fall * day.float_seconds() / (later.end - earlier.end).float_seconds())
+    }
+  }
+
+  if rates.is_empty() { return none }
+  rates.sort_by(rate => rate)
+  (rates[(rates.size - 1) / 2] + rates[rates.size / 2]) / 2.0
+}
+
+fn log_excess(moisture: Percent, room: Moisture) -> F64 { F64(moisture - room).ln() }

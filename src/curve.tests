@@ -1,0 +1,88 @@
+import ./movement { Movement }
+import ./units { MeterValue }
+
+// This species is just as wet as it reads.
+fn plain() -> Species {
+  Species {
+    per_degree: 0,
+    corrections: [species.Correction { reading: 10, moisture: 10 }],
+    movement: Movement { fiber_saturation: 30, radial: 4, tangential: 8 },
+  }
+}
+
+fn noon(number: Int) -> Moment { Moment.epoch() + 12h + day * number }
+
+fn dry_on_day(number: Int) -> Forecast { :dry_on(time.date(noon(number))) }
+
+fn reading(at: Moment, value: MeterValue) -> Reading { Reading { at, value, temperature: 20 } }
+
+// Each reading is a day and a value. Wood settles at 6 in the room, and the limit is 8.
+fn forecast_after(readings: [(Int, MeterValue)]) -> Forecast {
+  forecast(readings.map(((number, value)) => reading(noon(number), value)), plain(), 6, 8)
+}
+
+test "an excess that halves every ten days goes on halving" {
+  expect forecast_after([(0, 38), (10, 22)]) == dry_on_day(40)
+  expect forecast_after([(0, 38), (10, 22), (30, 10)]) == dry_on_day(40)
+}
+
+test "a board that's dry already is dry on the day of its last visit" {
+  expect forecast_after([(0, 38), (10, 8)]) == dry_on_day(10)
+}
+
+test "one visit gives no date, however many readings it has" {
+  expect forecast_after([]) == :too_early
+  expect forecast([reading(noon(0), 30), reading(noon(0) + 11h, 20)], plain(), 6, 8) == :too_early
+}
+
+test "a visit counts by its wettest spot" {
+  history = [reading(noon(0), 38), reading(noon(10) - 1m, 22), reading(noon(10), 9)]
+  expect forecast(history, plain(), 6, 8) == dry_on_day(40)
+}
+
+test "a pin on a nail doesn't move the date" {
+  expect forecast_after([(0, 70), (10, 38), (20, 95), (30, 14), (40, 10)]) == dry_on_day(50)
+}
+
+test "fast drying long ago doesn't hide slow drying now" {
+  early: List<(Int, MeterValue)> = [(0, 90), (1, 80), (2, 72), (3, 66), (4, 60), (5, 55)]
+  late: List<(Int, MeterValue)> = [(100, 54), (150, 30), (200, 18), (250, 12), (300, 9)]
+  expect forecast_after(early + late) == dry_on_day(329)  // 50 × log2(3 / 2) days later.
+}
+
+test "a board that isn't getting drier has no date, and has stalled after three weeks" {
+  expect forecast_after([(0, 15), (20, each(15, 16))]) == :too_early
+  expect forecast_after([(0, 15), (21, each(15, 16))]) == :stalled
+  expect forecast_after([(0, 40), (7, 30), (14, 20), (21, 12), (42, 12)]) == :stalled
+  expect forecast_after([(0, 30), (100, 29.9)]) == :stalled
+}
+
+test "a visit that was drier than the room isn't on the curve" {
+  expect forecast_after([(0, each(5, 6)), (5, 20)]) == :too_early
+  expect forecast_after([(0, 5), (1, 38), (11, 22)]) == dry_on_day(41)
+}
+
+type HalfLife = Int where 10 <= it <= 200
+
+test "a true curve's date is found, to within the meter's rounding" (half_life: HalfLife) {
+  history = List.filled_by(half_life + 1, number => {
+    exact = 6.0 + 32.0 * 0.5.pow(F64(number) / F64(half_life))
+    reading(
+      noon(number),
+      MeterValue(Percent.from_float(exact, :half_even) else panic("it's small")),
+    )
+  })
+
+  expect forecast(history, plain(), 6, 8) is :dry_on(date)
+    and time.days_between(time.date(noon(4 * half_life)), date).abs() <= 1 + half_life / 50
+}
+
+test "a date is never before the last reading" (steps: List<(u8, MeterValue)>, room: MeterValue) {
+  var at = noon(0), history = List<Reading>()
+  for (hours, value) in steps {
+    at += 1h * hours
+    history.push(reading(at, value))
+  }
+
+  if forecast(history, plain(), room, room + 0.1) is :dry_on(date) { expect date >= time.date(at) }
+}

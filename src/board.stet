@@ -14,6 +14,10 @@ pub data Board {
   moved_at: Moment? = none,  // When it came to its room, unless it has always been there.
 }
 
+pub fn Board.was_in_its_room(self, at: Moment) -> Bool {
+  if @moved_at is some(moved_at) { at >= moved_at } else { true }
+}
+
 // A reading is kept as the meter sent it, so a better table or a newly identified species also
 // applies to the board's past.
 pub data Reading { at: Moment, value: MeterValue, temperature: Celsius }

@@ -11,18 +11,18 @@ const server_port: net.Port = 8090
 
 const arguments: [Str] = ["--listen", "127.0.0.1:8090", "--tables", "tables", "--data", "data"]
 
+const species_header = "name,percent_per_degree,fiber_saturation,radial,tangential\n"
+
 // Wood settles at 15.8% in the shed, at 11.8% in the loft, at 6.5% in the dry room and in Brasília,
-// and at 13.6% in Santos. Ipê is a point drier than it reads, and pinho is a point wetter.
+// at 13.6% in Santos, 4.5% in Cairo and 2.4% in the Atacama. Ipê is a point drier than it reads,
+// and pinho is a point wetter.
 const files: [(Str, [u8])] = [
-  (
-    "tables/species.csv",
-    "name,percent_per_degree,fiber_saturation,radial,tangential\nipe,0.75,25,6,8\npinho,0.75,30,4,7\n",
-  ),
+  ("tables/species.csv", "{species_header}ipe,0.75,25,6,8\npinho,0.75,30,4,7\n"),
   ("tables/corrections.csv", "species,reading,moisture\nipe,30,29\nipe,5,4\npinho,5,6\n"),
   ("tables/rooms.csv", "name,celsius,humidity\nshed,26,80\nloft,26,65\ndry-room,26,33\n"),
   (
     "tables/destinations.csv",
-    "name,celsius,humidity\nbrasilia,26,33\nsantos,26,73\natacama,26,10\n",
+    "name,celsius,humidity\nbrasilia,26,33\nsantos,26,73\natacama,26,10\ncairo,26,20.5\n",
   ),
 ]
 
@@ -257,5 +257,57 @@ test "naming a board's species applies to its earlier readings" {
     expect measure(1, "9").starts_with("DRIER-ROOM ")
     expect describe(2, "ipe 200 flat shed") == "OK"
     expect measure(1, "9").starts_with("READY ")
+  })
+}
+
+// As ipê, the excess over 6.5 halves from 32 to 16 in ten days, and is 2 after thirty more. As
+// pinho it goes from 34 to 18, and needs another 34.5 days.
+test "the ready date covers every candidate, whichever reading arrives first" {
+  (candidates, dates) =
+    each(("ipe", "2027-02-10"), ("pinho", "2027-02-15"), ("ipe,pinho", "2027-02-10..2027-02-15"))
+  (first, second) = each(((0, "39.5"), (10, "23.5")), ((10, "23.5"), (0, "39.5")))
+  with_server(() => {
+    expect describe(0, "{candidates} 200 flat dry-room") == "OK"
+    expect measure(first.0, first.1).starts_with("MEASURE-AGAIN ")
+    expect measure(second.0, second.1).starts_with("DRYING ready={dates} ")
+  })
+}
+
+test "a board that's dry as one candidate has no date until the others do" {
+  with_server(() => {
+    expect describe(0, "ipe,pinho 200 flat dry-room") == "OK"
+    expect measure(0, "9.5").starts_with("MEASURE-AGAIN ")
+    expect measure(10, "8.5").starts_with("DRYING ready=2027-01-11..2027-01-25 ")
+    expect measure(31, "8.5").starts_with("STALLED ")
+  })
+}
+
+test "a board that's drying fast in damp air gets no date, and starts a new curve when it's moved" {
+  with_server(() => {
+    expect describe(0, "ipe 200 flat shed") == "OK"
+    _ = measure(0, "80")
+    expect measure(2, "42").starts_with("DRIER-ROOM try=dry-room limit=")
+    expect describe(3, "ipe 200 flat dry-room") == "OK"
+    expect measure(3, "39.5").starts_with("MEASURE-AGAIN ")
+    expect measure(13, "23.5").starts_with("DRYING ready=2027-02-13 ")
+  })
+}
+
+test "a room whose wood settles exactly at the limit is too damp" {
+  with_server(() => {
+    expect describe(0, "ipe 200 flat dry-room") == "OK"
+    _ = measure(0, "39.5")
+    expect measure(10, "23.5", "cairo").starts_with("DRIER-ROOM limit=6.5 ")
+  })
+}
+
+test "a board whose candidate has left the tables gets no answer for the others" {
+  with_server(() => {
+    expect describe(0, "ipe,pinho 200 flat shed") == "OK"
+    send_sigterm()
+    scenarios.write_file("tables/species.csv", "{species_header}ipe,0.75,25,6,8\n")
+    scenarios.write_file("tables/corrections.csv", "species,reading,moisture\nipe,5,4\n")
+    start([])
+    expect measure(0, "9") == "ERR no-such-species"
   })
 }

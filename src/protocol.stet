@@ -79,6 +79,8 @@ pub fn report_text(report: Report, best_room: Name?) -> Text {
       "DRIER-ROOM"
     }
     :needs_confirming => "CONFIRM"
+    :drying(dates) => "DRYING ready={span_text(dates)}"
+    :stalled => "STALLED"
     :needs_readings => "MEASURE-AGAIN"
   }
 

@@ -1,5 +1,7 @@
 // What the server tells a meter about one reading.
+import time
 import ./board { Board, Reading }
+import ./curve { Forecast }
 import ./readiness
 import ./span { Span }
 import ./species { Species }
@@ -8,7 +10,7 @@ import ./units { Millimeters, Moisture, Percent }
 // All that's known about a board, with its names looked up in the tables.
 pub data Facts {
   board: Board,
-  history: List<Reading>,
+  history: List<Reading>,  // Oldest first.
   candidates: List<Species>,
   room: Moisture,         // What wood settles at in its room.
   destination: Moisture,  // The same for its destination.
@@ -18,6 +20,8 @@ pub type Verdict =
   | ready
   | needs_drier_room
   | needs_confirming  // It looks dry, but has only had one dry visit.
+  | drying(ready_on: Span<time.Date>)
+  | stalled
   | needs_readings
 
 pub data Report {
@@ -55,6 +59,9 @@ pub fn of(reading: Reading, facts: Facts) -> Report {
     }
   }
 
+  // No date is promised unless wood in the board's room settles under the limit.
+  claim if result.verdict is :drying(_) { facts.room < limit }
+
   // The ranges cover every candidate.
   claim every species in facts.candidates {
     result.moisture.covers(species.moisture(reading.value, reading.temperature))
@@ -62,6 +69,12 @@ pub fn of(reading: Reading, facts: Facts) -> Report {
 
   claim every species in facts.candidates {
     every change in width_changes(species, reading, facts) { result.width_change.covers(change) }
+  }
+
+  claim if result.verdict is :drying(dates) {
+    every species in facts.candidates {
+      forecast(species, facts, limit) is :dry_on(date) and dates.covers(date)
+    }
   }
 
   moistures = facts.candidates.map(species => species.moisture(reading.value, reading.temperature))
@@ -83,7 +96,34 @@ fn verdict(facts: Facts) -> Verdict {
     return :needs_confirming
   }
 
-  :needs_readings
+  combine(facts.candidates.map(species => forecast(species, facts, limit)))
+}
+
+// One candidate without a date leaves the range without an end.
+fn combine(forecasts: [Forecast]) -> Verdict {
+  require not forecasts.is_empty()
+
+  claim result is :drying(_) | :stalled | :needs_readings
+  claim (result is :drying(_)) == every outcome in forecasts { outcome is :dry_on(_) }
+  claim if result is :drying(dates) {
+    every outcome in forecasts { outcome is :dry_on(date) and dates.covers(date) }
+  }
+
+  if forecasts.any(it => it is :stalled) { return :stalled }
+  if forecasts.any(it => it is :too_early) { return :needs_readings }
+  :drying(span.covering(forecasts.filter_map(it => if it is :dry_on(date) {
+    some(date)
+  } else {
+    none
+  })))
+}
+
+// How a board dried in another room says nothing about this one.
+fn forecast(species: Species, facts: Facts, limit: Percent) -> Forecast {
+  proved require facts.room < limit
+
+  in_this_room = facts.history.filter(reading => facts.board.was_in_its_room(reading.at))
+  curve.forecast(in_this_room, species, facts.room, limit)
 }
 
 // There's one for each way in which the board's rings may lie.

@@ -110,7 +110,7 @@ fn read_places(file: Path) -> Map<Name, Moisture> {
 }
 
 fn read_rows<Row: csv.Csv + Owned>(file: Path) -> List<Row> {
-  text = io.read_text(file) catch e { reject(file, "{e}") }
+  text = io.read_text(file) catch e { fail config.exit_error(2, "{e}") }
   csv.decode<Row>(text, ',', csv.RecordOptions { trim_cells: true }) catch e { reject(file, "{e}") }
 }
 

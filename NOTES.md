@@ -21,3 +21,29 @@
 4. If a board's species is unknown, every answer covers all of its listed candidates.
 5. A reading that got an answer is never lost or changed.
 6. A higher reading never makes a board look drier.
+
+## Other rules
+- A time more than 10 minutes ahead of the server's clock, or more than 366 days behind, is refused
+  as `wrong-clock`. Within that, meters' clocks are trusted.
+- Ready dates are in UTC. A date is counted from the last visit, so for old readings it may be past.
+- The verdict is always for the board's whole history, even in the reply to a late or repeated
+  reading. The moisture and the width change are for the reading that was sent.
+- A visit counts by its wettest reading. One wet reading makes a ready board need two more dry visits.
+- A board that's drier than its destination is ready too, and its width change is positive.
+- A board that's ready is called ready even in a damp room. One with just one dry visit there is told
+  that it needs a drier room, since it would take up moisture again.
+- A room's and a destination's air are taken to be constant, and all species to settle at the same
+  moisture in it.
+- The curve uses the visits since the board last changed rooms: those within 60 days of the newest,
+  and at least the last five. Readiness uses readings from any room.
+- A board has stalled if it's no drier than at its latest visit of three weeks or more before, or if
+  there is such a visit and its curve needs over ten years. A stall as any candidate counts.
+- A reading below a species' corrections is scaled toward zero, and one above keeps the last row's
+  offset.
+- New tables and a corrected species also apply to earlier readings. If a board's room or one of its
+  candidates has left the tables, its readings are refused until it's described again.
+- A datagram that's too long, isn't UTF-8 or doesn't begin with BOARD or READ gets no reply. A number
+  or a time that can't be read is `-` in the reply.
+- There's room for 100,000 boards and 1,000,000 readings, with 10,000 for one board. Nothing is ever
+  removed, so a board's number can't be used again.
+- A bad table stops the server from starting, with exit code 2.

@@ -1,3 +1,99 @@
 # Is This Board Ready
 
-A UDP server that tells a moisture meter when a reclaimed board will be dry enough.
+A UDP server for a moisture meter. It corrects a reading for species and temperature, says when the
+board will be dry enough for its destination, and predicts how much its width will change there.
+
+    stet build
+    tmp/main --listen 127.0.0.1:9000 --tables tables --data data
+
+**The files in tables/ are samples, not measurements.** Replace them with your meter's and your
+rooms' figures. There's no sign-in, so listen only on a network that you trust.
+
+In another terminal, bash can play the meter:
+
+    exec 3<> /dev/udp/127.0.0.1/9000
+    ask() { echo "$1 17 $(date -u -d "$2" +%FT%TZ) $3" >&3; head -n 1 <&3; }
+
+    ask BOARD '30 days ago' 'ipe,peroba-rosa 240 flat shed'
+    ask READ  '30 days ago' '24.0 28 brasilia'
+    ask BOARD '21 days ago' 'ipe,peroba-rosa 240 flat dry-room'
+    ask READ  '21 days ago' '23.5 30 brasilia'
+    ask READ  'now'         '17.0 30 brasilia'
+
+On 2027-01-09, the answers were:
+
+    17 2026-12-10T03:30:58Z OK
+    17 2026-12-10T03:30:58Z DRIER-ROOM try=dry-room limit=9.6 moisture=17.9..20.4 width-change=-9.1..-8.0 readings=1
+    17 2026-12-19T03:30:58Z OK
+    17 2026-12-19T03:30:58Z MEASURE-AGAIN limit=9.6 moisture=17.4..19.9 width-change=-8.7..-7.7 readings=2
+    17 2027-01-09T03:30:58Z DRYING ready=2027-02-04..2027-02-22 limit=9.6 moisture=12.7..14.8 width-change=-4.6..-4.5 readings=3
+
+## The protocol
+A request is one datagram of up to 1,200 bytes. Send it again, unchanged, until it's answered.
+
+    BOARD number time species width cut room
+    READ  number time reading temperature destination
+
+| Field | Is |
+|-|-|
+| number | the board's, up to 999999999 |
+| time | when it was described or measured, as in `2027-01-09T07:30:00-03:00` |
+| species | a name, or if it's unknown, up to 16 candidates with commas between |
+| width | 1 to 5000 mm |
+| cut | `flat`, `quarter`, or `mixed` for a range that covers both |
+| reading | what the meter shows, 4 to 100 |
+| temperature | the wood's, -10 to 70 °C |
+
+Measurements may have one decimal place. Send BOARD before a board's first reading, and again with a
+later time to move it or to correct it. To ask about another destination, send the same reading with
+that destination. It still counts once.
+
+A reply repeats the number and the time. BOARD is answered by `OK`, and READ by the first of these
+that applies:
+
+| Answer | Means |
+|-|-|
+| `READY` | It was dry enough at its last two visits. A visit is a reading and any in the 12 hours before it. |
+| `DRIER-ROOM try=ROOM` | This room's air can't dry it enough. `try` is left out if no room's can. |
+| `CONFIRM` | It looks dry. Measure it again in 12 hours or more. |
+| `STALLED` | The room should do, but after three weeks the board is hardly drying, if at all. |
+| `MEASURE-AGAIN` | Its visits in this room don't give a drying curve yet. |
+| `DRYING ready=DATE` | It's likely to be dry enough on that date. Two dry visits then make it ready. |
+
+Then come `limit`, the most moisture that the destination allows, in percent; `moisture`, this
+reading corrected; `width-change`, in mm from this reading until it settles at the destination; and
+`readings`, how many the board has had. Where candidates differ, a value is a range, `low..high`.
+
+`RETRY` means that saving failed, so send the request again. `ERR word` means that it was refused and
+changed nothing. The word is `bad-…` for a malformed field, `no-such-…` for an unknown board or name,
+`wrong-clock`, `conflict` if something else was sent with that time, `superseded` if the board has a
+later description, or `full`.
+
+## The tables
+They're read at startup. Names are made of a-z, 0-9 and hyphens.
+- **species.csv** has each species' fiber saturation point, its radial and tangential shrinkage from
+  green to oven-dry, and by what share a reading rises for each degree over 20 °C, all in percent.
+- **corrections.csv** has each species' true moisture for some readings at 20 °C.
+- **rooms.csv** and **destinations.csv** have each place's usual temperature and relative humidity.
+
+## What's proved
+These are about the answer that's worked out from a board's history and the tables' figures.
+- A board is called ready exactly when it has two readings 12 hours or more apart, and no reading has
+  been too wet, as any candidate, since 12 hours before the first. So one reading is never enough,
+  and the newest is never too wet.
+- No date is given unless wood in the board's room settles under the limit. If it doesn't, a board
+  that isn't ready is always told that it needs a drier room.
+- The ranges of moisture, width change and date include each candidate's own figure. If one candidate
+  has no date, none is given.
+- At the same temperature, a higher reading is never corrected to a lower moisture.
+
+And these are about the saved readings, given that the store works as documented.
+- Recording a reading that's already there changes nothing. A board has at most one for each time.
+- No request changes or removes a reading.
+
+## What's only tested
+- The figures themselves: the correction, the moisture at which wood settles, the drying curve and
+  the change in width. They're tested against worked examples, and haven't been tried on real wood.
+- Reading the requests and the tables, finding a board's history and room, and writing the reply.
+- That an answered reading survives a crash or a power failure, and that copies which arrive at the
+  same moment count once.

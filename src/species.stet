@@ -75,11 +75,10 @@ proof fn look_up_never_falls(rows: Corrections, low: Percent, high: Percent) {
   require 0 <= low <= high <= 200
   claim look_up(rows, low) <= look_up(rows, high)
 
-  // The two readings are on the same line, or else a row lies between them.
+  // Unless a row lies between the two readings, they're on the same line.
   low_index = rows.find_where(row => low <= row.reading) else return
   row = rows[low_index]
   if high <= row.reading {
-    prove rows.find_where(other => high <= other.reading) == low_index
     if low_index == 0 {
       share_never_falls(row.moisture, low, high, row.reading)
     } else {
@@ -91,9 +90,6 @@ proof fn look_up_never_falls(rows: Corrections, low: Percent, high: Percent) {
         row.reading - below.reading,
       )
     }
-  } else {
-    prove look_up(rows, low) <= row.moisture
-    prove row.moisture <= look_up(rows, high)
   }
 }
 

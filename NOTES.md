@@ -21,6 +21,8 @@
 4. If a board's species is unknown, every answer covers all of its listed candidates.
 5. A reading that got an answer is never lost or changed.
 6. A higher reading never makes a board look drier.
+7. A board is never removed, and every reading belongs to one. Its description is only replaced by a
+   later one, and it counts as moved just when that names another room.
 
 ## Other rules
 - A time more than 10 minutes ahead of the server's clock, or more than 366 days behind, is refused

@@ -29,6 +29,40 @@ pub State is saved_state.Stored {
       after.readings.all_changes(before.readings, (key, _, row) => row?.at == key.1)
     kept_once = tx.keeps_rule("a reading is saved under its own time", are_under_own_time)
     proved require kept_once
+
+    have_boards =
+      after.readings.all_changes(before.readings, (key, _, _) => after.boards.has(key.0))
+    kept_board = tx.keeps_rule("a reading belongs to a board", have_boards)
+    proved require kept_board
+
+    are_kept = after.boards.all_changes(before.boards, (_, _, board) => board is not none)
+    kept_boards = tx.keeps_rule("a board is never removed", are_kept)
+    proved require kept_boards
+
+    are_later = after.boards.all_changes(before.boards, (_, was, now) => keeps_latest(was, now))
+    kept_latest = tx.keeps_rule("a description is only replaced by a later one", are_later)
+    proved require kept_latest
+
+    are_dated = after.boards.all_changes(before.boards, (_, was, now) => dates_its_move(was, now))
+    kept_moves = tx.keeps_rule("a board's time of moving changes with its room", are_dated)
+    proved require kept_moves
+  }
+}
+
+fn keeps_latest(before: Board?, after: Board?) -> Bool {
+  was = before else return true
+  now = after else return true
+  now.description == was.description or now.description.at > was.description.at
+}
+
+// The time of the move decides which readings are on the board's curve.
+fn dates_its_move(before: Board?, after: Board?) -> Bool {
+  now = after else return true
+  was = before else return now.moved_at is none
+  if now.description.room == was.description.room {
+    now.moved_at == was.moved_at
+  } else {
+    now.moved_at == now.description.at
   }
 }
 

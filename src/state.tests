@@ -56,9 +56,12 @@ test "a board whose history is full still accepts a retransmission" {
   state.record(8, reading_on(0))
 }
 
-// Returns whether the rules allow this edit, when board 7 has a reading on day 1.
+// Returns whether the rules allow this edit, when board 7 came to the loft on day 1 and was read
+// then.
 fn is_allowed(make_edit: fn(edit State)) -> Bool {
   var before = State {}
+  before.describe(7, stored_in("shed", 0))
+  before.describe(7, stored_in("loft", 1))
   before.record(7, reading_on(1))
 
   var after = copy before, tx = saved_state.fake_tx("", Moment.epoch())
@@ -72,4 +75,36 @@ test "the rules refuse to change, remove or copy a reading" {
   expect not is_allowed(state => state.readings.put((7, on_day(1)), reading_on(1, 16)))
   expect not is_allowed(state => state.readings.remove((7, on_day(1))))
   expect not is_allowed(state => state.readings.put((7, on_day(2)), reading_on(1)))
+}
+
+test "the rules refuse a reading that has no board" {
+  expect not is_allowed(state => state.record(8, reading_on(2)))
+}
+
+test "the rules refuse to remove a board" { expect not is_allowed(state => state.boards.remove(7)) }
+
+// Returns whether the rules allow board 7 to be saved like this.
+fn may_become(description: Description, moved_at: Moment?) -> Bool {
+  is_allowed(state => state.boards.put(7, Board { description, moved_at }))
+}
+
+test "the rules refuse a description that isn't later than the one it replaces" {
+  expect may_become(stored_in("loft", each(1, 2)), on_day(1))
+  expect not may_become(stored_in("loft", 0), on_day(1))
+  expect not may_become(stored_in("shed", 0), on_day(0))
+  expect not may_become(Description { ..stored_in("loft", 1), width: 300 }, on_day(1))
+}
+
+test "the rules refuse to miss a move, or to make one up" {
+  expect may_become(stored_in("shed", 2), on_day(2))
+  expect not may_become(stored_in("shed", 2), on_day(1))
+  expect not may_become(stored_in("loft", 2), on_day(2))
+  expect not may_become(stored_in("loft", each(1, 2)), none)
+
+  first = stored_in("shed", 2)
+  expect is_allowed(state => state.boards.put(8, Board { description: first }))
+  expect not is_allowed(state => state.boards.put(8, Board {
+    description: first,
+    moved_at: on_day(2),
+  }))
 }

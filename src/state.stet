@@ -46,8 +46,22 @@ pub State is saved_state.Stored {
     are_dated = after.boards.all_changes(before.boards, (_, was, now) => dates_its_move(was, now))
     kept_moves = tx.keeps_rule("a board's time of moving changes with its room", are_dated)
     proved require kept_moves
+
+    if not tx.skips_proof {
+      proved require if before.is_valid() { after.is_valid() }
+    }
   }
 }
+
+// Each reading is saved under its own time. That's so in a new server, and every change keeps it
+// so.
+pub spec fn State.is_valid(self) -> Bool {
+  every key: (BoardNumber, Moment) {
+    if @readings.row(key) is some(reading) { reading.at == key.1 }
+  }
+}
+
+pub proof fn new_state_is_valid() { claim State {}.is_valid() }
 
 fn keeps_latest(before: Board?, after: Board?) -> Bool {
   was = before else return true
@@ -112,5 +126,26 @@ pub fn State.record(edit self, number: BoardNumber, reading: Reading) {
 
 // Returns a board's readings, oldest first.
 pub fn State.history(self, number: BoardNumber) -> List<Reading> {
-  @readings.all().under(number).values()
+  claim if @is_valid() { @has_history(number, result) }
+
+  // The proof of their order goes by the keys, which `values` would leave out.
+  rows = @readings.all().under(number).to_list()
+  prove every j in 0..rows.size {
+    every i in 0..j { rows[i].0 < rows[j].0 }
+  }
+
+  prove every row in rows { row.0.0 == number }
+  prove every row in rows { @readings.row(row.0) == row.1 }
+  rows.map(row => row.1)
+}
+
+// These are all of the board's readings and no others, each once, in order of time.
+pub spec fn State.has_history(self, number: BoardNumber, history: [Reading]) -> Bool {
+  (every at: Moment {
+    if @readings.row((number, at)) is some(reading) { history.has(reading) }
+  })
+    and (every reading in history { @readings.row((number, reading.at)) == reading })
+    and every j in 0..history.size {
+      every i in 0..j { history[i].at < history[j].at }
+    }
 }

@@ -1,6 +1,11 @@
 // The moisture at which wood settles in a given air.
 import ./units { Celsius, Humidity, Moisture, Percent }
 
+// A place is known by the moisture at which wood settles there. These are two types so that one
+// can't be passed for the other.
+pub data Room { settles_at: Moisture }
+pub data Destination { settles_at: Moisture }
+
 // This is the Hailwood-Horrobin equation, with the constants of the USDA's Wood Handbook.
 pub fn equilibrium_moisture(temperature: Celsius, humidity: Humidity) -> Moisture {
   t = F64(temperature)

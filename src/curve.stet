@@ -3,6 +3,7 @@
 // Each day, wood loses a fixed share of the moisture that it has above the room's equilibrium. So
 // the logarithm of that excess falls in a straight line, whose slope is what's fitted.
 import time
+import ./air { Room }
 import ./board { Reading }
 import ./readiness { visit_length }
 import ./species { Species }
@@ -26,8 +27,8 @@ pub type Forecast = dry_on(time.Date) | too_early | stalled
 data Visit { end: Moment, wettest: Moisture }
 
 // The history has to be in order of time.
-pub fn forecast(history: [Reading], species: Species, room: Moisture, limit: Percent) -> Forecast {
-  proved require room < limit
+pub fn forecast(history: [Reading], species: Species, room: Room, limit: Percent) -> Forecast {
+  proved require room.settles_at < limit
 
   visits = visits_in(history, species)
   last = visits.first() else return :too_early
@@ -70,8 +71,8 @@ fn recent(visits: [Visit]) -> [Visit] {
 //
 // This is the median slope over all pairs of visits (the Theil-Sen fit). Old beams are full of
 // nails, and one pin on a nail would drag a least-squares line far off.
-fn drying_rate(visits: [Visit], room: Moisture) -> F64? {
-  on_curve = visits.filter(visit => visit.wettest > room)
+fn drying_rate(visits: [Visit], room: Room) -> F64? {
+  on_curve = visits.filter(visit => visit.wettest > room.settles_at)
   var rates = List<F64>()
   for index, later in on_curve {
     for earlier in on_curve[index + 1..] {
@@ -85,4 +86,4 @@ fn drying_rate(visits: [Visit], room: Moisture) -> F64? {
   (rates[(rates.size - 1) / 2] + rates[rates.size / 2]) / 2.0
 }
 
-fn log_excess(moisture: Percent, room: Moisture) -> F64 { F64(moisture - room).ln() }
+fn log_excess(moisture: Percent, room: Room) -> F64 { F64(moisture - room.settles_at).ln() }

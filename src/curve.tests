@@ -10,6 +10,8 @@ fn plain() -> Species {
   }
 }
 
+const dry_room: Room = Room { settles_at: 6 }
+
 fn noon(number: Int) -> Moment { Moment.epoch() + 12h + day * number }
 
 fn dry_on_day(number: Int) -> Forecast { :dry_on(time.date(noon(number))) }
@@ -18,7 +20,7 @@ fn reading(at: Moment, value: MeterValue) -> Reading { Reading { at, value, temp
 
 // Each reading is a day and a value. Wood settles at 6 in the room, and the limit is 8.
 fn forecast_after(readings: [(Int, MeterValue)]) -> Forecast {
-  forecast(readings.map(((number, value)) => reading(noon(number), value)), plain(), 6, 8)
+  forecast(readings.map(((number, value)) => reading(noon(number), value)), plain(), dry_room, 8)
 }
 
 test "an excess that halves every ten days goes on halving" {
@@ -32,12 +34,13 @@ test "a board that's dry already is dry on the day of its last visit" {
 
 test "one visit gives no date, however many readings it has" {
   expect forecast_after([]) == :too_early
-  expect forecast([reading(noon(0), 30), reading(noon(0) + 11h, 20)], plain(), 6, 8) == :too_early
+  expect forecast([reading(noon(0), 30), reading(noon(0) + 11h, 20)], plain(), dry_room, 8)
+    == :too_early
 }
 
 test "a visit counts by its wettest spot" {
   history = [reading(noon(0), 38), reading(noon(10) - 1m, 22), reading(noon(10), 9)]
-  expect forecast(history, plain(), 6, 8) == dry_on_day(40)
+  expect forecast(history, plain(), dry_room, 8) == dry_on_day(40)
 }
 
 test "a pin on a nail doesn't move the date" {
@@ -73,7 +76,7 @@ test "a true curve's date is found, to within the meter's rounding" (half_life: 
     )
   })
 
-  expect forecast(history, plain(), 6, 8) is :dry_on(date)
+  expect forecast(history, plain(), dry_room, 8) is :dry_on(date)
     and time.days_between(time.date(noon(4 * half_life)), date).abs() <= 1 + half_life / 50
 }
 
@@ -84,5 +87,7 @@ test "a date is never before the last reading" (steps: List<(u8, MeterValue)>, r
     history.push(reading(at, value))
   }
 
-  if forecast(history, plain(), room, room + 0.1) is :dry_on(date) { expect date >= time.date(at) }
+  if forecast(history, plain(), Room { settles_at: room }, room + 0.1) is :dry_on(date) {
+    expect date >= time.date(at)
+  }
 }

@@ -2,20 +2,21 @@
 //
 // Readings that are taken close together, as at several spots on a board, are one visit. A visit is
 // only as dry as its wettest reading.
+import ./air { Destination, Room }
 import ./board { Reading }
 import ./species { Species }
-import ./units { Moisture, Percent }
+import ./units { Percent }
 
 // A visit ends with its newest reading, and lasts just under this long.
 pub const visit_length = 12h
 
 const margin: Percent = 2
 
-// Returns the most moisture that a board may have, if wood settles at this at its destination.
-pub fn limit_for(destination: Moisture) -> Percent { destination + margin }
+// Returns the most moisture that a board may have.
+pub fn limit_for(destination: Destination) -> Percent { destination.settles_at + margin }
 
 // Wood only ever gets close to the moisture at which it settles, so that has to be under the limit.
-pub fn can_dry(room: Moisture, limit: Percent) -> Bool { room < limit }
+pub fn can_dry(room: Room, limit: Percent) -> Bool { room.settles_at < limit }
 
 // A board is ready once it has been dry at its last two visits, whichever candidate it is.
 pub fn is_ready(history: [Reading], candidates: [Species], limit: Percent) -> Bool {

@@ -1,5 +1,6 @@
 // What the server tells a meter about one reading.
 import time
+import ./air { Destination, Room }
 import ./board { Board, Reading }
 import ./curve { Forecast }
 import ./readiness
@@ -12,8 +13,8 @@ pub data Facts {
   board: Board,
   history: List<Reading>,  // Oldest first.
   candidates: List<Species>,
-  room: Moisture,         // What wood settles at in its room.
-  destination: Moisture,  // The same for its destination.
+  room: Room,
+  destination: Destination,
 } where not candidates.is_empty()
 
 pub type Verdict =
@@ -34,11 +35,11 @@ pub data Report {
 
 // The reading has to be in the history already.
 pub fn of(reading: Reading, facts: Facts) -> Report {
-  spec limit = facts.destination + 2
+  spec limit = facts.destination.settles_at + 2
   spec is_ready = readiness.has_two_dry_visits(facts.history, facts.candidates, limit)
 
   claim (result.verdict is :ready) == is_ready
-  claim (result.verdict is :needs_drier_room) == (not is_ready and facts.room >= limit)
+  claim (result.verdict is :needs_drier_room) == (not is_ready and facts.room.settles_at >= limit)
 
   // A board is never called ready on one reading alone, nor while its newest is too wet.
   claim if result.verdict is :ready {
@@ -60,7 +61,7 @@ pub fn of(reading: Reading, facts: Facts) -> Report {
   }
 
   // No date is promised unless wood in the board's room settles under the limit.
-  claim if result.verdict is :drying(_) { facts.room < limit }
+  claim if result.verdict is :drying(_) { facts.room.settles_at < limit }
 
   // The ranges cover every candidate.
   claim every species in facts.candidates {
@@ -120,7 +121,7 @@ fn combine(forecasts: [Forecast]) -> Verdict {
 
 // How a board dried in another room says nothing about this one.
 fn forecast(species: Species, facts: Facts, limit: Percent) -> Forecast {
-  proved require facts.room < limit
+  proved require facts.room.settles_at < limit
 
   in_this_room = facts.history.filter(reading => facts.board.was_in_its_room(reading.at))
   curve.forecast(in_this_room, species, facts.room, limit)
@@ -131,6 +132,8 @@ fn width_changes(species: Species, reading: Reading, facts: Facts) -> List<Milli
   description = facts.board.description
   moisture = species.moisture(reading.value, reading.temperature)
   species.movement.shrinkages(description.cut).map(shrinkage => {
-    species.movement.width_change(shrinkage, description.width, moisture, facts.destination)
+    species.movement.width_change(
+      shrinkage, description.width, moisture, facts.destination.settles_at,
+    )
   })
 }

@@ -2,7 +2,7 @@
 import csv
 import io
 import server/config
-import ./air
+import ./air { Destination, Room }
 import ./board { Candidates }
 import ./movement { FiberSaturation, Movement, Shrinkage }
 import ./readiness
@@ -10,11 +10,10 @@ import ./refusal { Refusal }
 import ./species { Correction, Corrections, PerDegree, Species }
 import ./units { Celsius, Humidity, MeterValue, Moisture, Name, Percent }
 
-// A place is known by the moisture at which wood settles there.
 pub type Tables {
   species: Map<Name, Species>,
-  rooms: Map<Name, Moisture>,
-  destinations: Map<Name, Moisture>,
+  rooms: Map<Name, Room>,
+  destinations: Map<Name, Destination>,
 }
 
 // Fails if any candidate is missing, since an answer that left one out could be too hopeful.
@@ -30,18 +29,18 @@ pub fn Tables.species_of(self, candidates: Candidates) -> List<Species> fails Re
   found
 }
 
-pub fn Tables.room(self, name: Name) -> Moisture fails Refusal {
+pub fn Tables.room(self, name: Name) -> Room fails Refusal {
   @rooms.get(name) else fail :no_such_room
 }
 
 // Returns the driest room, if it can dry a board to the limit.
 pub fn Tables.best_room_for(self, limit: Percent) -> Name? {
   rooms = @rooms.entry_list()
-  driest = try rooms.min_by(room => room.value)
+  driest = try rooms.min_by(room => room.value.settles_at)
   if readiness.can_dry(driest.value, limit) { driest.key } else { none }
 }
 
-pub fn Tables.destination(self, name: Name) -> Moisture fails Refusal {
+pub fn Tables.destination(self, name: Name) -> Destination fails Refusal {
   @destinations.get(name) else fail :no_such_destination
 }
 
@@ -64,8 +63,10 @@ PlaceRow is csv.Csv
 pub fn load(folder: Path) -> Tables {
   Tables {
     species: read_species("{folder}/species.csv", "{folder}/corrections.csv"),
-    rooms: read_places("{folder}/rooms.csv"),
-    destinations: read_places("{folder}/destinations.csv"),
+    rooms: read_places("{folder}/rooms.csv", settles_at => Room { settles_at }),
+    destinations: read_places("{folder}/destinations.csv", settles_at => Destination {
+      settles_at,
+    }),
   }
 }
 
@@ -99,11 +100,11 @@ fn corrections_for(name: Name, rows: [CorrectionRow]) -> Corrections? {
   Corrections.of(own.map(row => Correction { reading: row.reading, moisture: row.moisture }))
 }
 
-fn read_places(file: Path) -> Map<Name, Moisture> {
-  var places = Map<Name, Moisture>()
+fn read_places<Place: Plain>(file: Path, place: fn(Moisture) -> Place) -> Map<Name, Place> {
+  var places = Map<Name, Place>()
   for row in read_rows<PlaceRow>(file) {
     if places.has(row.name) { reject(file, "{row.name} is listed twice") }
-    places[row.name] = air.equilibrium_moisture(row.celsius, row.humidity)
+    places[row.name] = place(air.equilibrium_moisture(row.celsius, row.humidity))
   }
 
   places

@@ -18,20 +18,23 @@ pub fn run(edit state: State, tables: Tables, request: Request, now: Moment) -> 
       state.describe(number, description)
       "OK"
     }
-    :measure(number, reading, destination) => {
+    :measure(number, reading, destination_name) => {
       check_clock(reading.at, now)
       board = state.board(number)
       state.record(number, reading)
+      candidates = tables.species_of(board.description.candidates)
+      room = tables.room(board.description.room)
+      destination = tables.destination(destination_name)
       facts = Facts {
         board,
         history: state.history(number),
-        candidates: tables.species_of(board.description.candidates),
-        room: tables.room(board.description.room),
-        destination: tables.destination(destination),
+        candidates,
+        room,
+        destination,
+        best_room: tables.best_room_for(destination),
       }
 
-      answer = report.of(reading, facts)
-      protocol.report_text(answer, tables.best_room_for(answer.limit))
+      protocol.report_text(report.of(reading, facts))
     }
   }
 }

@@ -69,15 +69,11 @@ pub fn reply(words: [Str], answer: Str) -> Text {
   "{number} {at} {answer}\n"
 }
 
-// `best_room` is what to suggest if the board needs a drier one.
-pub fn report_text(report: Report, best_room: Name?) -> Text {
+pub fn report_text(report: Report) -> Text {
   verdict: Text = match report.verdict {
     :ready => "READY"
-    :needs_drier_room => if best_room is some(room) {
-      "DRIER-ROOM try={room}"
-    } else {
-      "DRIER-ROOM"
-    }
+    :needs_drier_room(some(room)) => "DRIER-ROOM try={room}"
+    :needs_drier_room(none) => "DRIER-ROOM"
     :needs_confirming => "CONFIRM"
     :drying(dates) => "DRYING ready={span_text(dates)}"
     :stalled => "STALLED"

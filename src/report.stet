@@ -6,7 +6,7 @@ import ./curve { Forecast }
 import ./readiness
 import ./span { Span }
 import ./species { Species }
-import ./units { Millimeters, Moisture, Percent }
+import ./units { Millimeters, Moisture, Name, Percent }
 
 // All that's known about a board, with its names looked up in the tables.
 pub data Facts {
@@ -15,11 +15,12 @@ pub data Facts {
   candidates: List<Species>,
   room: Room,
   destination: Destination,
+  best_room: Name?,  // What to suggest if its own room is too damp.
 } where not candidates.is_empty()
 
 pub type Verdict =
   | ready
-  | needs_drier_room
+  | needs_drier_room(best_room: Name?)
   | needs_confirming  // It looks dry, but has only had one dry visit.
   | drying(ready_on: Span<time.Date>)
   | stalled
@@ -39,7 +40,12 @@ pub fn of(reading: Reading, facts: Facts) -> Report {
   spec is_ready = readiness.has_two_dry_visits(facts.history, facts.candidates, limit)
 
   claim (result.verdict is :ready) == is_ready
-  claim (result.verdict is :needs_drier_room) == (not is_ready and facts.room.settles_at >= limit)
+  claim (result.verdict is :needs_drier_room(_))
+    == (not is_ready and facts.room.settles_at >= limit)
+  claim if result.verdict is :needs_drier_room(room) { room == facts.best_room }
+
+  // The limit and the count are those that the verdict goes by.
+  claim result.limit == limit and result.readings == facts.history.size
 
   // A board is never called ready on one reading alone, nor while its newest is too wet.
   claim if result.verdict is :ready {
@@ -92,7 +98,7 @@ pub fn of(reading: Reading, facts: Facts) -> Report {
 fn verdict(facts: Facts) -> Verdict {
   limit = readiness.limit_for(facts.destination)
   if readiness.is_ready(facts.history, facts.candidates, limit) { return :ready }
-  if not readiness.can_dry(facts.room, limit) { return :needs_drier_room }
+  if not readiness.can_dry(facts.room, limit) { return :needs_drier_room(facts.best_room) }
   if readiness.is_last_visit_dry(facts.history, facts.candidates, limit) {
     return :needs_confirming
   }

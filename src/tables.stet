@@ -11,9 +11,9 @@ import ./species { Correction, Corrections, PerDegree, Species }
 import ./units { Celsius, Humidity, MeterValue, Moisture, Name, Percent }
 
 pub type Tables {
-  species: Map<Name, Species>,
-  rooms: Map<Name, Room>,
-  destinations: Map<Name, Destination>,
+  pub readonly species: Map<Name, Species>,
+  pub readonly rooms: Map<Name, Room>,
+  pub readonly destinations: Map<Name, Destination>,
 }
 
 // Fails if any candidate is missing, since an answer that left one out could be too hopeful.
@@ -33,11 +33,24 @@ pub fn Tables.room(self, name: Name) -> Room fails Refusal {
   @rooms.get(name) else fail :no_such_room
 }
 
-// Returns the driest room, if it can dry a board to the limit.
-pub fn Tables.best_room_for(self, limit: Percent) -> Name? {
+// Returns the driest room, if it can dry a board enough for the destination.
+pub fn Tables.best_room_for(self, destination: Destination) -> Name? {
+  claim @is_best_room(result, destination.settles_at + 2)
+
   rooms = @rooms.entry_list()
   driest = try rooms.min_by(room => room.value.settles_at)
-  if readiness.can_dry(driest.value, limit) { driest.key } else { none }
+  if readiness.can_dry(driest.value, readiness.limit_for(destination)) { driest.key } else { none }
+}
+
+// A room that's named can dry a board, and none is drier. If none is named, no room can.
+pub spec fn Tables.is_best_room(self, named: Name?, limit: Percent) -> Bool {
+  if named is some(name) {
+    @rooms.get(name) is some(best)
+      and best.settles_at < limit
+      and every _, room in @rooms { best.settles_at <= room.settles_at }
+  } else {
+    every _, room in @rooms { room.settles_at >= limit }
+  }
 }
 
 pub fn Tables.destination(self, name: Name) -> Destination fails Refusal {

@@ -4,12 +4,22 @@ import ./refusal { Refusal }
 import ./report { Facts }
 import ./state { State }
 import ./tables { Tables }
+import ./units { BoardNumber, Name }
 
 const max_time_ahead = 10m
 const max_time_behind = 24h * 366
 
 // Returns the answer, which is sent once the changes are on disk.
 pub fn run(edit state: State, tables: Tables, request: Request, now: Moment) -> Text fails Refusal {
+  // A reading is answered from the facts about its board, once it's one of them.
+  claim if succeeds and request is :measure(number, reading, destination) {
+    gather(state, tables, number, destination) returns facts
+      and result == protocol.report_text(report.of(reading, facts))
+      and if (old state).is_valid() {
+        state.has_history(number, facts.history) and facts.history.has(reading)
+      }
+  }
+
   match request {
     :describe(number, description) => {
       check_clock(description.at, now)
@@ -18,24 +28,52 @@ pub fn run(edit state: State, tables: Tables, request: Request, now: Moment) -> 
       state.describe(number, description)
       "OK"
     }
-    :measure(number, reading, destination_name) => {
+    :measure(number, reading, destination) => {
       check_clock(reading.at, now)
-      board = state.board(number)
+      _ = state.board(number)
       state.record(number, reading)
-      candidates = tables.species_of(board.description.candidates)
-      room = tables.room(board.description.room)
-      destination = tables.destination(destination_name)
-      facts = Facts {
-        board,
-        history: state.history(number),
-        candidates,
-        room,
-        destination,
-        best_room: tables.best_room_for(destination),
-      }
-
-      protocol.report_text(report.of(reading, facts))
+      protocol.report_text(report.of(reading, gather(state, tables, number, destination)))
     }
+  }
+}
+
+fn gather(state: State, tables: Tables, number: BoardNumber, destination_name: Name) -> Facts
+    fails Refusal {
+  // The board is the one that was asked about, with its whole history.
+  claim if succeeds { state.boards.row(number) == result.board }
+  claim if succeeds and state.is_valid() { state.has_history(number, result.history) }
+
+  // The candidates and the room are its own.
+  claim if succeeds {
+    names = result.board.description.candidates
+    result.candidates.size == names.size
+      and every i in 0..names.size { tables.species.get(names[i]) == result.candidates[i] }
+  }
+
+  claim if succeeds {
+    tables.rooms.get(result.board.description.room) == result.room
+  }
+
+  // The destination is the one that was asked for, and a room is suggested by its limit.
+  claim if succeeds {
+    tables.destinations.get(destination_name) == result.destination
+  }
+
+  claim if succeeds {
+    tables.is_best_room(result.best_room, result.destination.settles_at + 2)
+  }
+
+  board = state.board(number)
+  candidates = tables.species_of(board.description.candidates)
+  room = tables.room(board.description.room)
+  destination = tables.destination(destination_name)
+  Facts {
+    board,
+    history: state.history(number),
+    candidates,
+    room,
+    destination,
+    best_room: tables.best_room_for(destination),
   }
 }
 

@@ -10,8 +10,8 @@ const max_readings = 1_000_000
 const max_readings_per_board = 10_000
 
 pub type State {
-  boards: store.Table<BoardNumber, Board> = store.Table(),
-  readings: store.Table<(BoardNumber, Moment), Reading> = store.Table(),
+  pub readonly boards: store.Table<BoardNumber, Board> = store.Table(),
+  pub readonly readings: store.Table<(BoardNumber, Moment), Reading> = store.Table(),
 }
 
 pub State is store.Tables

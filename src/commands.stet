@@ -11,6 +11,36 @@ const max_time_behind = 24h * 366
 
 // Returns the answer, which is sent once the changes are on disk.
 pub fn run(edit state: State, tables: Tables, request: Request, now: Moment) -> Text fails Refusal {
+  // Every request that's in order is accepted, and no other.
+  claim if request is :describe(number, description) {
+    succeeds
+      == (is_timely(description.at, now)
+        and tables.knows(description)
+        and (old state).may_describe(number, description))
+  }
+
+  claim if request is :measure(number, reading, destination) {
+    succeeds
+      == (is_timely(reading.at, now)
+        and (old state).boards.row(number) is some(board)
+        and tables.knows(board.description)
+        and tables.destinations.has(destination)
+        and (old state).may_record(number, reading))
+  }
+
+  // What was sent is saved as it was sent, and nothing else changes.
+  claim if succeeds and request is :describe(number, description) {
+    state.boards.row(number)?.description == description
+      and state.boards.differs_only_at(old state.boards, number)
+      and identical(state.readings, old state.readings)
+  }
+
+  claim if succeeds and request is :measure(number, reading, _) {
+    state.readings.row((number, reading.at)) == reading
+      and state.readings.differs_only_at(old state.readings, (number, reading.at))
+      and identical(state.boards, old state.boards)
+  }
+
   // A reading is answered from the facts about its board, once it's one of them.
   claim if succeeds and request is :measure(number, reading, destination) {
     gather(state, tables, number, destination) returns facts
@@ -82,3 +112,5 @@ fn gather(state: State, tables: Tables, number: BoardNumber, destination_name: N
 fn check_clock(at: Moment, now: Moment) fails Refusal {
   if at > now + max_time_ahead or at < now - max_time_behind { fail :wrong_clock }
 }
+
+spec fn is_timely(at: Moment, now: Moment) -> Bool { at - now <= 10m and now - at <= 24h * 366 }

@@ -84,6 +84,15 @@ pub fn State.board(self, number: BoardNumber) -> Board {
   @boards.get(number) else fail Refusal.no_such_board
 }
 
+// The board has this description already, or an earlier one, or else it's new and there's room.
+pub spec fn State.may_describe(self, number: BoardNumber, description: Description) -> Bool {
+  if @boards.row(number) is some(known) {
+    known.description == description or known.description.at < description.at
+  } else {
+    @boards.size() < 100_000
+  }
+}
+
 // Adds a board, or replaces its description by a later one. Going by the sender's time, and not by
 // the order of arrival, keeps a delayed datagram from moving the board back to an earlier room.
 pub fn State.describe(edit self, number: BoardNumber, description: Description) {
@@ -99,6 +108,15 @@ pub fn State.describe(edit self, number: BoardNumber, description: Description) 
   has_moved = description.room != known.description.room
   moved_at = if has_moved { some(description.at) } else { known.moved_at }
   @boards.put(number, Board { description, moved_at })
+}
+
+// The reading is there already, or else its time is free and there's room for it.
+pub spec fn State.may_record(self, number: BoardNumber, reading: Reading) -> Bool {
+  if @readings.row((number, reading.at)) is some(known) {
+    known == reading
+  } else {
+    @readings.size() < 1_000_000 and @readings.count_under(number) < 10_000
+  }
 }
 
 // Adds a reading to a board's history, unless it's there already.

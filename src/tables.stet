@@ -3,7 +3,7 @@ import csv
 import io
 import server/config
 import ./air { Destination, Room }
-import ./board { Candidates }
+import ./board { Candidates, Description }
 import ./movement { FiberSaturation, Movement, Shrinkage }
 import ./readiness
 import ./refusal { Refusal }
@@ -18,6 +18,7 @@ pub type Tables {
 
 // Fails if any candidate is missing, since an answer that left one out could be too hopeful.
 pub fn Tables.species_of(self, candidates: Candidates) -> List<Species> fails Refusal {
+  claim succeeds == every name in candidates { @species.has(name) }
   claim if succeeds {
     result.size == candidates.size
       and every i in 0..candidates.size { @species.get(candidates[i]) == result[i] }
@@ -27,6 +28,10 @@ pub fn Tables.species_of(self, candidates: Candidates) -> List<Species> fails Re
   for name in candidates { found.push(@species.get(name) else fail :no_such_species) }
 
   found
+}
+
+pub spec fn Tables.knows(self, description: Description) -> Bool {
+  @rooms.has(description.room) and every name in description.candidates { @species.has(name) }
 }
 
 pub fn Tables.room(self, name: Name) -> Room fails Refusal {

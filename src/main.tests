@@ -231,6 +231,15 @@ test "a board is ready at its second dry visit, and a retransmission isn't one" 
   })
 }
 
+test "a wet spot keeps a board from being confirmed until its visit is over" {
+  with_server(() => {
+    expect describe(0, "ipe 200 flat dry-room") == "OK"
+    _ = measure(0, "9.6")
+    expect ask("READ", on_day(0) + 12h - 1s, "9.5 20 brasilia").starts_with("MEASURE-AGAIN ")
+    expect ask("READ", on_day(0) + 12h, "9.5 20 brasilia").starts_with("CONFIRM ")
+  })
+}
+
 test "a late copy of a dry reading doesn't hide a newer wet one" {
   with_server(() => {
     expect describe(0, "ipe 200 flat shed") == "OK"

@@ -29,6 +29,8 @@ pub fn is_ready(history: [Reading], candidates: [Species], limit: Percent) -> Bo
 }
 
 pub fn is_last_visit_dry(history: [Reading], candidates: [Species], limit: Percent) -> Bool {
+  claim result == has_dry_last_visit(history, candidates, limit)
+
   newest = history.max_by(reading => reading.at) else return false
   is_dry_from_visit(newest.at, history, candidates, limit)
 }
@@ -51,6 +53,16 @@ pub spec fn has_two_dry_visits(history: [Reading], candidates: [Species], limit:
   any first in history {
     (any second in history { second.at - first.at >= 12h }) and every reading in history {
       if first.at - reading.at < 12h { reads_dry(reading, candidates, limit) }
+    }
+  }
+}
+
+// There's a reading, and none has been too wet since 12 hours before the newest.
+pub spec fn has_dry_last_visit(history: [Reading], candidates: [Species], limit: Percent) -> Bool {
+  any newest in history {
+    every reading in history {
+      reading.at <= newest.at
+        and if newest.at - reading.at < 12h { reads_dry(reading, candidates, limit) }
     }
   }
 }

@@ -38,10 +38,12 @@ pub data Report {
 pub fn of(reading: Reading, facts: Facts) -> Report {
   spec limit = facts.destination.settles_at + 2
   spec is_ready = readiness.has_two_dry_visits(facts.history, facts.candidates, limit)
+  spec looks_dry = readiness.has_dry_last_visit(facts.history, facts.candidates, limit)
+  spec can_dry = facts.room.settles_at < limit
 
   claim (result.verdict is :ready) == is_ready
-  claim (result.verdict is :needs_drier_room(_))
-    == (not is_ready and facts.room.settles_at >= limit)
+  claim (result.verdict is :needs_drier_room(_)) == (not is_ready and not can_dry)
+  claim (result.verdict is :needs_confirming) == (not is_ready and can_dry and looks_dry)
   claim if result.verdict is :needs_drier_room(room) { room == facts.best_room }
 
   // The limit and the count are those that the verdict goes by.
@@ -63,6 +65,14 @@ pub fn of(reading: Reading, facts: Facts) -> Report {
       if every other in facts.history { other.at <= newest.at } {
         readiness.reads_dry(newest, facts.candidates, limit)
       }
+    }
+  }
+
+  // One spot that was too wet at the last visit is enough to keep a board from passing for dry.
+  claim every spot in facts.history {
+    if not readiness.reads_dry(spot, facts.candidates, limit)
+        and every other in facts.history { other.at - spot.at < 12h } {
+      result.verdict is not :ready | :needs_confirming
     }
   }
 

@@ -3,6 +3,7 @@ import time
 import ./air { Destination, Room }
 import ./board { Board, Reading }
 import ./curve { Forecast }
+import ./movement { Shrinkage }
 import ./readiness
 import ./span { Span }
 import ./species { Species }
@@ -79,29 +80,26 @@ pub fn of(reading: Reading, facts: Facts) -> Report {
   // No date is promised unless wood in the board's room settles under the limit.
   claim if result.verdict is :drying(_) { facts.room.settles_at < limit }
 
-  // The ranges cover every candidate.
-  claim every species in facts.candidates {
-    result.moisture.covers(species.moisture(reading.value, reading.temperature))
-  }
+  // The ranges cover every candidate, and each end is some candidate's own figure.
+  claim result.moisture.is_range_of(
+    facts.candidates.map(species => species.moisture(reading.value, reading.temperature))
+  )
 
-  claim every species in facts.candidates {
-    every change in width_changes(species, reading, facts) { result.width_change.covers(change) }
-  }
+  claim is_range_of_changes(result.width_change, reading, facts)
 
-  claim if result.verdict is :drying(dates) {
-    every species in facts.candidates {
-      forecast(species, facts, limit) is :dry_on(date) and dates.covers(date)
-    }
+  // Any other answer is by the candidates' curves, from just the readings since the board was
+  // moved.
+  claim if not is_ready and can_dry and not looks_dry {
+    follows_curves(result.verdict, facts, limit)
   }
 
   moistures = facts.candidates.map(species => species.moisture(reading.value, reading.temperature))
-  changes = facts.candidates.flat_map(species => width_changes(species, reading, facts))
   Report {
     verdict: verdict(facts),
     limit: readiness.limit_for(facts.destination),
     readings: facts.history.size,
     moisture: span.covering(moistures),
-    width_change: span.covering(changes),
+    width_change: width_change_range(reading, facts),
   }
 }
 
@@ -113,18 +111,14 @@ fn verdict(facts: Facts) -> Verdict {
     return :needs_confirming
   }
 
-  combine(facts.candidates.map(species => forecast(species, facts, limit)))
+  verdict_by_curves(facts, limit)
 }
 
 // One candidate without a date leaves the range without an end.
 fn combine(forecasts: [Forecast]) -> Verdict {
   require not forecasts.is_empty()
 
-  claim result is :drying(_) | :stalled | :needs_readings
-  claim (result is :drying(_)) == every outcome in forecasts { outcome is :dry_on(_) }
-  claim if result is :drying(dates) {
-    every outcome in forecasts { outcome is :dry_on(date) and dates.covers(date) }
-  }
+  claim sums_up(result, forecasts)
 
   if forecasts.any(it => it is :stalled) { return :stalled }
   if forecasts.any(it => it is :too_early) { return :needs_readings }
@@ -136,15 +130,32 @@ fn combine(forecasts: [Forecast]) -> Verdict {
 }
 
 // How a board dried in another room says nothing about this one.
-fn forecast(species: Species, facts: Facts, limit: Percent) -> Forecast {
+fn verdict_by_curves(facts: Facts, limit: Percent) -> Verdict {
   proved require facts.room.settles_at < limit
+  claim follows_curves(result, facts, limit)
 
   in_this_room = facts.history.filter(reading => facts.board.was_in_its_room(reading.at))
-  curve.forecast(in_this_room, species, facts.room, limit)
+  combine(facts.candidates.map(species => curve.forecast(in_this_room, species, facts.room, limit)))
+}
+
+fn width_change_range(reading: Reading, facts: Facts) -> Span<Millimeters> {
+  claim is_range_of_changes(result, reading, facts)
+
+  changes = facts.candidates.flat_map(species => width_changes(species, reading, facts))
+  prove every species in facts.candidates {
+    every change in width_changes(species, reading, facts) { changes.has(change) }
+  }
+
+  span.covering(changes)
 }
 
 // There's one for each way in which the board's rings may lie.
 fn width_changes(species: Species, reading: Reading, facts: Facts) -> List<Millimeters> {
+  spec cut = facts.board.description.cut
+  claim cut is :quarter
+    or result.has(change_by(species.movement.tangential, species, reading, facts))
+  claim cut is :flat or result.has(change_by(species.movement.radial, species, reading, facts))
+
   description = facts.board.description
   moisture = species.moisture(reading.value, reading.temperature)
   species.movement.shrinkages(description.cut).map(shrinkage => {
@@ -152,4 +163,58 @@ fn width_changes(species: Species, reading: Reading, facts: Facts) -> List<Milli
       shrinkage, description.width, moisture, facts.destination.settles_at,
     )
   })
+}
+
+// The claims' terms below choose the readings and the cuts for themselves, so that they'd notice if
+// the code above chose wrongly.
+spec fn follows_curves(answer: Verdict, facts: Facts, limit: Percent) -> Bool {
+  since_move = facts.history.filter(it => it.at >= (facts.board.moved_at else it.at))
+  facts.room.settles_at < limit
+    and sums_up(
+      answer,
+      facts.candidates.map(species => curve.forecast(since_move, species, facts.room, limit)),
+    )
+}
+
+// There are dates just if each candidate has one, and a stall as any candidate counts.
+spec fn sums_up(answer: Verdict, forecasts: [Forecast]) -> Bool {
+  match answer {
+    :drying(dates) => (every outcome in forecasts {
+      outcome is :dry_on(date) and dates.covers(date)
+    })
+      and forecasts.has(:dry_on(dates.low))
+      and forecasts.has(:dry_on(dates.high))
+    :stalled => forecasts.has(:stalled)
+    :needs_readings => forecasts.has(:too_early) and not forecasts.has(:stalled)
+    else => false
+  }
+}
+
+spec fn is_range_of_changes(range: Span<Millimeters>, reading: Reading, facts: Facts) -> Bool {
+  cut = facts.board.description.cut
+  covers_each = every it in facts.candidates {
+    (cut is :quarter or range.covers(change_by(it.movement.tangential, it, reading, facts)))
+      and (cut is :flat or range.covers(change_by(it.movement.radial, it, reading, facts)))
+  }
+
+  covers_each and every end in [range.low, range.high] {
+    any it in facts.candidates {
+      (cut is not :quarter and end == change_by(it.movement.tangential, it, reading, facts))
+        or (cut is not :flat and end == change_by(it.movement.radial, it, reading, facts))
+    }
+  }
+}
+
+spec fn change_by(
+  shrinkage: Shrinkage,
+  species: Species,
+  reading: Reading,
+  facts: Facts,
+) -> Millimeters {
+  species.movement.width_change(
+    shrinkage,
+    facts.board.description.width,
+    from: species.moisture(reading.value, reading.temperature),
+    to: facts.destination.settles_at,
+  )
 }

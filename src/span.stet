@@ -13,4 +13,8 @@ pub fn covering<T: Ordered + Plain>(values: [T]) -> Span<T> {
 
 pub spec fn Span.covers<T: Ordered + Plain>(self, value: T) -> Bool { @low <= value <= @high }
 
+pub spec fn Span.is_range_of<T: Ordered + Plain>(self, values: [T]) -> Bool {
+  values.has(@low) and values.has(@high) and every value in values { @covers(value) }
+}
+
 expect covering([3, -1, 2]) == Span { low: -1, high: 3 }

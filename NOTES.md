@@ -20,7 +20,15 @@
 3. No ready date is promised when the storage air can't dry the board enough.
 4. If a board's species is unknown, every answer covers all of its listed candidates.
 5. A reading that got an answer is never lost or changed.
-6. A higher reading never makes a board look drier.
+6. A higher reading never makes a board look drier. That is, had any of its readings been higher, at
+   the same times and temperatures:
+   - neither end of `moisture` would be lower, nor either end of `width-change` higher;
+   - it would be READY only if it is now, and CONFIRM only if it's now READY or CONFIRM;
+   - DRIER-ROOM would stay DRIER-ROOM.
+
+   The curve is covered for the newest reading alone: a higher one never brings a candidate's date
+   forward, or gives it one where it had none. A higher *earlier* reading may do both, and may end a
+   stall, since it shows faster drying. So 30 and then 19 gets an earlier date than 20 and then 19.
 7. A board is never removed, and every reading belongs to one. Its description is only replaced by a
    later one, and it counts as moved just when that names another room.
 

@@ -91,3 +91,19 @@ test "a date is never before the last reading" (steps: List<(u8, MeterValue)>, r
     expect date >= time.date(at)
   }
 }
+
+test "a higher newest reading never brings the date forward, or gives one where there was none" (
+  steps: List<(u8, MeterValue)>,
+  a: MeterValue,
+  b: MeterValue,
+) {
+  var at = noon(0), earlier = List<Reading>()
+  for (hours, value) in steps {
+    earlier.push(reading(at, value))
+    at += 1h * hours + 1s
+  }
+
+  lower = forecast(earlier + [reading(at, min(a, b))], plain(), dry_room, 8)
+  higher = forecast(earlier + [reading(at, max(a, b))], plain(), dry_room, 8)
+  if higher is :dry_on(later) { expect lower is :dry_on(date) and date <= later }
+}

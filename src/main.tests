@@ -320,3 +320,22 @@ test "a board whose candidate has left the tables gets no answer for the others"
     expect measure(0, "9") == "ERR no-such-species"
   })
 }
+
+// It shows that the board is drying faster. These are the sample tables' figures.
+test "a higher earlier reading may bring the date forward" {
+  (first, days_to_go) = each(("20", 95), ("30", 10))
+  with_server(() => {
+    send_sigterm()
+    scenarios.write_file("tables/species.csv", "{species_header}ipe,0.75,22,6.6,8.0\n")
+    scenarios.write_file(
+      "tables/corrections.csv",
+      "species,reading,moisture\nipe,18,14.4\nipe,24,19.0\nipe,28,22.4\n",
+    )
+    scenarios.write_file("tables/rooms.csv", "name,celsius,humidity\ndry-room,30,35\n")
+    scenarios.write_file("tables/destinations.csv", "name,celsius,humidity\nbrasilia,24,40\n")
+    start([])
+    expect describe(0, "ipe 200 flat dry-room") == "OK"
+    _ = measure(0, first)
+    expect measure(7, "19").starts_with("DRYING ready={time.date(on_day(7 + days_to_go))} ")
+  })
+}

@@ -1,4 +1,6 @@
 // What the server tells a meter about one reading.
+part higher_readings
+
 import time
 import ./air { Destination, Room }
 import ./board { Board, Reading }

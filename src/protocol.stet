@@ -70,6 +70,18 @@ pub fn reply(words: [Str], answer: Str) -> Text {
 }
 
 pub fn report_text(report: Report) -> Text {
+  // A meter goes by the first word, so that's never more hopeful than the verdict.
+  claim result.starts_with("READY ") == (report.verdict is :ready)
+  claim result.starts_with("CONFIRM ") == (report.verdict is :needs_confirming)
+  claim result.starts_with("DRYING ") == (report.verdict is :drying(_))
+  claim result.starts_with("DRIER-ROOM ") == (report.verdict is :needs_drier_room(_))
+  claim if report.verdict is :needs_drier_room(some(room)) {
+    result.starts_with("DRIER-ROOM try={room} ")
+  }
+
+  claim result.contains(" limit={report.limit} ")
+  claim result.ends_with(" readings={report.readings}")
+
   verdict: Text = match report.verdict {
     :ready => "READY"
     :needs_drier_room(some(room)) => "DRIER-ROOM try={room}"

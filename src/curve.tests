@@ -1,5 +1,6 @@
+import random
 import ./movement { Movement }
-import ./units { MeterValue }
+import ./units { Celsius, MeterValue }
 
 // This species is just as wet as it reads.
 fn plain() -> Species {
@@ -106,4 +107,80 @@ test "a higher newest reading never brings the date forward, or gives one where 
   lower = forecast(earlier + [reading(at, min(a, b))], plain(), dry_room, 8)
   higher = forecast(earlier + [reading(at, max(a, b))], plain(), dry_room, 8)
   if higher is :dry_on(later) { expect lower is :dry_on(date) and date <= later }
+}
+
+test "readings just 12 hours apart are two visits" {
+  expect forecast([reading(noon(0) - 12h, 38), reading(noon(0), 22)], plain(), dry_room, 8)
+    is :dry_on(_)
+}
+
+// An excess that halves in 1,216 days takes 3,648 to go from 16 to 2.
+test "no date is more than ten years on" {
+  expect forecast_after([(0, 38), (1_216, 22)]) == dry_on_day(1_216 + 3_648)
+  expect forecast_after([(0, 38), (1_217, 22)]) == :stalled
+}
+
+// With the visit on day 0, the median of the 15 slopes is a steeper one.
+test "the curve takes in a visit of just 60 days before, and none older" {
+  late: List<(Int, MeterValue)> = [(20, 40), (30, 30), (40, 24), (50, 21), (60, 20)]
+  oldest: List<(Int, MeterValue)> = [(0, 100)]
+  too_old: List<(Int, MeterValue)> = [(-1, 100)]
+  expect forecast_after(too_old + late) == forecast_after(late)
+  expect forecast_after(oldest + late) != forecast_after(late)
+}
+
+// This is a slow, plain version of `forecast` for the dry room and a limit of 8, written from
+// NOTES.md. It shares no code with it but the correction, and has to stay that way.
+fn model_forecast(history: [Reading], wood: Species) -> Forecast {
+  var visits = List<(Moment, F64)>(), left = copy history
+  while left.map(it => it.at).max() is some(end) {
+    spots = left.filter(it => it.at > end - 12h).map(it => wood.moisture(it.value, it.temperature))
+    visits.push((end, F64(spots.max() else panic("the visit has a reading"))))
+    left.retain(it => it.at <= end - 12h)
+  }
+
+  (now, moisture) = visits.first() else return :too_early
+  if moisture <= 8.0 { return :dry_on(time.date(now)) }
+
+  long_ago = visits.filter(it => it.0 <= now - 24h * 21)
+  if not long_ago.is_empty() and moisture >= long_ago[0].1 { return :stalled }
+
+  var halvings_a_second = List<F64>()
+  for i, (later, drier) in visits {
+    for j, (earlier, wetter) in visits {
+      if i < j and (j < 5 or earlier >= now - 24h * 60) and drier > 6.0 and wetter > 6.0 {
+        halvings_a_second.push(
+          ((wetter - 6.0) / (drier - 6.0)).log2() / (later - earlier).float_seconds()
+        )
+      }
+    }
+  }
+
+  var middle = halvings_a_second.sorted_by(it => it)
+  if middle.is_empty() { return :too_early }
+  while middle.size > 2 { middle = copy middle[1..middle.size - 1] }
+
+  rate = (middle[0] + middle[middle.size - 1]) / 2.0
+  seconds = ((moisture - 6.0) / 2.0).log2() / rate
+  if rate <= 0.0 or seconds > 3_650.0 * 86_400.0 {
+    return if long_ago.is_empty() { :too_early } else { :stalled }
+  }
+
+  :dry_on(time.date(now + Duration.from_seconds(seconds.to_int() else panic("it's in range"))))
+}
+
+// Generated lists seldom look like drying wood, so this draws a board that mostly gets drier, and
+// is read at gaps that add up to just the rules' periods.
+test "the forecast agrees with a plain version" (seed: u64) {
+  gaps = [1h, 6h, 12h, day, day * 7, day * 10, day * 20, day * 21, day * 30, day * 400]
+  wood = Species { ..plain(), per_degree: 0.75 }
+  var rng = random.new(seed), history = List<Reading>()
+  var at = noon(0) + 17m, tenths = 100 + rng.below(600)
+  for _ in 0..12 {
+    at += gaps[rng.below(gaps.size)]
+    tenths = (tenths * (70 + rng.below(36)) / 100).clamp(40, 1_000)
+    temperature: Celsius = if rng.below(4) == 0 { 32 } else { 20 }
+    history.push(Reading { at, value: MeterValue(Percent.units(tenths)), temperature })
+    expect forecast(history, wood, dry_room, 8) == model_forecast(history, wood)
+  }
 }

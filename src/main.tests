@@ -141,6 +141,7 @@ test "the server won't start with a bad table, and says where the fault is" {
   (name, contents, problem) = each(
     ("rooms.csv", "{places}shed,26,180\n", "humidity: must be 0 to 100, on line 2"),
     ("destinations.csv", "{places}rio,26,80\nrio,26,70\n", "is listed twice"),
+    ("species.csv", "{species_header}ipe,0.75,25,6,8\nipe,0.75,30,4,7\n", "is listed twice"),
     ("corrections.csv", "{corrections}", "needs rows"),
     ("corrections.csv", "{corrections}pinho,5,5\npinho,6,4\n", "never falls"),
     ("corrections.csv", "{corrections}pinho,5,5\noak,5,5\n", "isn't in species.csv"),
@@ -152,6 +153,19 @@ test "a reading is corrected for its species and temperature" {
   with_server(() => {
     expect describe(0, "ipe 200 flat shed") == "OK"
     expect ask("READ", on_day(0), "23 40 brasilia").contains(" moisture=19.0 ")
+  })
+}
+
+test "each species has its own correction for temperature, which also applies to earlier readings" {
+  with_server(() => {
+    expect describe(0, "ipe,pinho 200 flat shed") == "OK"
+    _ = ask("READ", on_day(0), "9.5 40 brasilia")
+    expect ask("READ", on_day(1), "9 40 brasilia").starts_with("DRIER-ROOM ")
+
+    send_sigterm()
+    scenarios.write_file("tables/species.csv", "{species_header}ipe,0,25,6,8\npinho,1.5,30,4,7\n")
+    start([])
+    expect ask("READ", on_day(1), "9 40 brasilia").starts_with("READY limit=8.5 moisture=7.9..8.0 ")
   })
 }
 

@@ -25,6 +25,11 @@ fn is_rising(rows: [Correction]) -> Bool {
 pub data Species { per_degree: PerDegree, corrections: Corrections, movement: Movement }
 
 pub fn Species.moisture(self, value: MeterValue, temperature: Celsius) -> Moisture {
+  // At the table's temperature, a reading that's in the table gets just its row's moisture.
+  claim every row in @corrections {
+    if temperature == 20 and value == row.reading { result == row.moisture }
+  }
+
   look_up(@corrections, at_table_temperature(value, temperature, @per_degree))
 }
 

@@ -29,6 +29,12 @@ test "warm wood is drier than it reads, and cold wood is wetter" {
   expect sample().moisture(10.2, 0) == 10   // 12 × 0.85
 }
 
+test "a correction is rounded to the nearest tenth" {
+  expect sample().moisture(31, 40) == 22    // 31 / 1.15 is 26.96.
+  expect sample().moisture(30, 40) == 21.1  // 30 / 1.15 is 26.09.
+  expect sample().moisture(29, 40) == 20.2  // 29 / 1.15 is 25.22.
+}
+
 test "a table has to rise" {
   row = Correction { reading: 8, moisture: 7 }
   expect Corrections.of(List<Correction>()) is none

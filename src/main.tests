@@ -202,6 +202,64 @@ test "readings that arrive together all count" {
   })
 }
 
+test "of different readings that arrive together with one time, just one is kept" {
+  with_server(() => {
+    expect describe(0, "ipe 200 flat shed") == "OK"
+    for i in 0..3 { udp_connect_to("meter-{i}", server_port) }
+
+    replies =
+      simulate(only: [], () => tasks.map_index(3, i => measure(0, "2{i}", meter: "meter-{i}")))
+    expect replies.count(reply => reply == "ERR conflict") == 2
+    for i, reply in replies { expect measure(0, "2{i}") == reply }
+  })
+}
+
+test "of descriptions that arrive together, the latest is kept" {
+  with_server(() => {
+    for i in 0..3 { udp_connect_to("meter-{i}", server_port) }
+
+    rooms = ["shed", "loft", "dry-room"]
+    replies = simulate(only: [], () => tasks.map_index(3, i => {
+      ask("BOARD", on_day(i), "ipe 200 flat {rooms[i]}", "meter-{i}")
+    }))
+
+    expect replies[2] == "OK"
+    expect describe(1, "ipe 200 flat loft") == "ERR superseded"
+    expect measure(3, "20").starts_with("MEASURE-AGAIN ")
+  })
+}
+
+test "a board's move, and its readings' exact times, survive a power failure" {
+  with_server(() => {
+    expect describe(0, "ipe 200 flat shed") == "OK"
+    _ = measure(0, "80")
+    expect describe(3, "ipe 200 flat dry-room") == "OK"
+    _ = measure(3, "39.5")
+    at = "2027-01-14T12:00:00.123456Z"
+    answer = send("READ 17 {at} 23.5 20 brasilia")
+    expect answer.contains(" DRYING ready=2027-02-13 ") and answer.ends_with(" readings=3\n")
+
+    power_loss()
+    start([])
+    expect send("READ 17 {at} 23.5 20 brasilia") == answer
+    expect send("READ 17 2027-01-14T09:00:00.123456-03:00 23.5 20 brasilia")
+      .ends_with(" readings=3\n")
+  })
+}
+
+test "one board's dry visit doesn't count for another" {
+  with_server(() => {
+    expect describe(0, "ipe 200 flat dry-room") == "OK"
+    _ = measure(0, "9")
+    for number in [1, 16, 18, 170] {
+      expect send("BOARD {number} {on_day(0)} ipe 200 flat dry-room").ends_with(" OK\n")
+      expect send("READ {number} {on_day(1)} 9 20 brasilia").contains(" CONFIRM ")
+    }
+
+    expect measure(0, "9").starts_with("CONFIRM ")
+  })
+}
+
 test "whatever fails, an answered reading is kept, and one that's sent again counts once" {
   with_server(() => {
     expect describe(0, "ipe 200 flat shed") == "OK"

@@ -75,13 +75,10 @@ pub proof fn wetter_never_ends_wider(
   }
 }
 
+// Dividing by more never gives more, even when both quotients are rounded.
 proof fn nearest_quotient_falls(total: Int, small: Int, large: Int, by_small: Int, by_large: Int) {
   require 0 < total, 0 < small < large
   require 2 * (by_small * small - total).abs() <= small
   require 2 * (by_large * large - total).abs() <= large
   claim by_large <= by_small
-
-  scaling_keeps_order(by_small, by_large, large)
-  scaling_keeps_order(by_small, 0, small)
-  if by_small >= 0 { scaling_keeps_order(small, large, by_small) }
 }

@@ -87,6 +87,7 @@ proof fn look_up_never_falls(rows: Corrections, low: Percent, high: Percent) {
     if low_index == 0 {
       share_never_falls(row.moisture, low, high, row.reading)
     } else {
+      // Here that line starts at the row below, and not at zero.
       below = rows[low_index - 1]
       share_never_falls(
         row.moisture - below.moisture,

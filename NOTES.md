@@ -10,6 +10,9 @@
   the destination's air.
 - **How far apart must two readings be?** Taken to be 12 hours, so that pressing the button twice
   doesn't make a board ready.
+- **What if a board is moved in the middle of a visit?** A wet spot from before the move keeps it
+  from CONFIRM and READY, but isn't on the new room's curve. So if it reads dry after the move, it's
+  told DRYING with that same day's date. MEASURE-AGAIN might suit the studio better.
 - **No species tables came with the spec.** The server reads them from files. The samples only show
   the format, and the studio has to replace them.
 - **Who may send?** The spec names no sign-in, so anyone who can reach the port may.

@@ -374,6 +374,15 @@ test "a board that's drying fast in damp air gets no date, and starts a new curv
   })
 }
 
+test "a wet spot from just before a move holds back CONFIRM, but isn't on the new curve" {
+  with_server(() => {
+    expect describe(0, "ipe 200 flat shed") == "OK"
+    _ = measure(1, "30")
+    expect ask("BOARD", on_day(1) + 1h, "ipe 200 flat dry-room") == "OK"
+    expect ask("READ", on_day(1) + 2h, "9 20 brasilia").starts_with("DRYING ready=2027-01-02 ")
+  })
+}
+
 test "a room whose wood settles exactly at the limit is too damp" {
   with_server(() => {
     expect describe(0, "ipe 200 flat dry-room") == "OK"

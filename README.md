@@ -77,23 +77,61 @@ They're read at startup. Names are made of a-z, 0-9 and hyphens.
 - **rooms.csv** and **destinations.csv** have each place's usual temperature and relative humidity.
 
 ## What's proved
-These are about the answer that's worked out from a board's history and the tables' figures.
+The proofs begin at a request that has been parsed and tables that have been loaded, and end at the
+text of the answer. They take the store to work as documented, and say nothing of a request that
+panics, which gets no reply.
+
+**Which facts an answer goes by**
+- A reading is answered from all of its board's readings and no others, each once and in order of
+  time, with the new one among them.
+- The candidates and the room are that board's own, and the destination is the one that was asked for.
+- `limit` is the one that the verdict went by, 2 points above where wood settles at that destination.
+  `readings` is the size of the history that it went by.
+
+**The verdict**
 - A board is called ready exactly when it has two readings 12 hours or more apart, and no reading has
   been too wet, as any candidate, since 12 hours before the first. So one reading is never enough,
   and the newest is never too wet.
 - No date is given unless wood in the board's room settles under the limit. If it doesn't, a board
   that isn't ready is always told that it needs a drier room.
-- The ranges of moisture, width change and date include each candidate's own figure. If one candidate
-  has no date, none is given.
-- At the same temperature, a higher reading is never corrected to a lower moisture.
+- `try` names the driest room, and that room can dry the board. It's left out only if no room can.
+- The answer is CONFIRM exactly when the board isn't ready, its room can dry it, and no reading of
+  its last visit was too wet. One wet spot at that visit rules out both CONFIRM and READY.
+- Any other answer comes from the candidates' curves, which get just the readings since the board
+  last changed rooms. There's a date exactly when every candidate has one, and a stall if any has
+  stalled. What a curve makes of those readings is only tested.
 
-And these are about the saved readings, given that the store works as documented.
+**The figures**
+- The ranges of moisture, width change and date include each candidate's own figure, and each end is
+  some candidate's. For a `mixed` board, the width change includes both cuts.
+- A change in width is right to the nearest tenth of a millimeter, if size is linear in moisture
+  below fiber saturation.
+- At 20 °C, a reading that's in a species' corrections gets that row's moisture.
+- Had any readings been higher, at the same times and temperatures, the moisture would be no lower
+  and the board would shrink no less. It couldn't gain READY, go from too wet to CONFIRM, or lose
+  DRIER-ROOM. This doesn't cover the date or a stall (rule 6 in NOTES.md).
+
+**The saved data**
+- A request is accepted exactly when its time is in range, its board and names are known, it neither
+  conflicts nor is superseded, and there's room. Then it's saved as it was sent, and no other board
+  or reading changes.
 - Recording a reading that's already there changes nothing. A board has at most one for each time.
-- No request changes or removes a reading.
+- No request changes or removes a reading, or saves one for a board that was never described.
+- No request removes a board, or replaces its description by one that isn't later. Its time of moving
+  changes just when its room does.
+
+## What's checked as it runs
+The rules in the last two points are also checked at every change, as is that a reading is saved
+under its own time. A change that broke one wouldn't be saved. The proofs about a history rely on
+that time being right in the data that the server starts with, which isn't checked again at startup.
 
 ## What's only tested
-- The figures themselves: the correction, the moisture at which wood settles, the drying curve and
-  the change in width. They're tested against worked examples, and haven't been tried on real wood.
-- Reading the requests and the tables, finding a board's history and room, and writing the reply.
-- That an answered reading survives a crash or a power failure, and that copies which arrive at the
-  same moment count once.
+- The correction between a table's rows and at other temperatures, the moisture at which wood
+  settles, and the drying curve. They're tested against worked examples, and the curve against a
+  plain version too. None of the figures has been tried on real wood.
+- That a higher newest reading never brings a candidate's date forward, or gives it one.
+- Reading the requests and the tables, and which `ERR` word a refusal gets.
+- In a reply's text, the board and time, the words STALLED and MEASURE-AGAIN, how the three ranges are
+  written, and that there's no `try` when no room would do. Sending it to the meter that asked.
+- That a refused request's changes are discarded, that an answered reading survives a crash or a
+  power failure, and that requests which arrive at the same moment take effect one at a time.

@@ -374,12 +374,14 @@ test "a board that's drying fast in damp air gets no date, and starts a new curv
   })
 }
 
-test "a wet spot from just before a move holds back CONFIRM, but isn't on the new curve" {
+// The excess over 6.5 is 32 at the first visit, and has halved three times in thirty days.
+test "a visit counts by its wettest spot, even if the board is moved partway through" {
   with_server(() => {
     expect describe(0, "ipe 200 flat shed") == "OK"
-    _ = measure(1, "30")
+    _ = measure(1, "39.5")
     expect ask("BOARD", on_day(1) + 1h, "ipe 200 flat dry-room") == "OK"
-    expect ask("READ", on_day(1) + 2h, "9 20 brasilia").starts_with("DRYING ready=2027-01-02 ")
+    expect ask("READ", on_day(1) + 2h, "9 20 brasilia").starts_with("MEASURE-AGAIN ")
+    expect ask("READ", on_day(31) + 2h, "11.5 20 brasilia").starts_with("DRYING ready=2027-02-11 ")
   })
 }
 

@@ -21,3 +21,10 @@ pub fn Board.was_in_its_room(self, at: Moment) -> Bool {
 // A reading is kept as the meter sent it, so a better table or a newly identified species also
 // applies to the board's past.
 pub data Reading { at: Moment, value: MeterValue, temperature: Celsius }
+
+// They're oldest first, and no two have the same time.
+pub spec fn are_in_order(readings: [Reading]) -> Bool {
+  every j in 0..readings.size {
+    every i in 0..j { readings[i].at < readings[j].at }
+  }
+}

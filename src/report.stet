@@ -82,6 +82,14 @@ pub fn of(reading: Reading, facts: Facts) -> Report {
   // No date is promised unless wood in the board's room settles under the limit.
   claim if result.verdict is :drying(_) { facts.room.settles_at < limit }
 
+  // Nor is one promised until the board has had two visits in that room.
+  claim if result.verdict is :drying(_) and board.are_in_order(facts.history) {
+    any first in facts.history {
+      first.at >= (facts.board.moved_at else first.at)
+        and any second in facts.history { second.at - first.at >= 12h }
+    }
+  }
+
   // The ranges cover every candidate, and each end is some candidate's own figure.
   claim result.moisture.is_range_of(
     facts.candidates.map(species => species.moisture(reading.value, reading.temperature))

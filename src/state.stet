@@ -163,7 +163,5 @@ pub spec fn State.has_history(self, number: BoardNumber, history: [Reading]) -> 
     if @readings.row((number, at)) is some(reading) { history.has(reading) }
   })
     and (every reading in history { @readings.row((number, reading.at)) == reading })
-    and every j in 0..history.size {
-      every i in 0..j { history[i].at < history[j].at }
-    }
+    and board.are_in_order(history)
 }

@@ -10,9 +10,6 @@
   the destination's air.
 - **How far apart must two readings be?** Taken to be 12 hours, so that pressing the button twice
   doesn't make a board ready.
-- **What if a board is moved in the middle of a visit?** A wet spot from before the move keeps it
-  from CONFIRM and READY, but isn't on the new room's curve. So if it reads dry after the move, it's
-  told DRYING with that same day's date. MEASURE-AGAIN might suit the studio better.
 - **No species tables came with the spec.** The server reads them from files. The samples only show
   the format, and the studio has to replace them.
 - **Who may send?** The spec names no sign-in, so anyone who can reach the port may.
@@ -48,7 +45,8 @@
 - A room's and a destination's air are taken to be constant, and all species to settle at the same
   moisture in it.
 - The curve uses the visits since the board last changed rooms: those within 60 days of the newest,
-  and at least the last five. Readiness uses readings from any room.
+  and at least the last five. A visit during which it was moved counts whole, in the new room.
+  Readiness uses readings from any room.
 - A board has stalled if it's no drier than at its latest visit of three weeks or more before, or if
   there is such a visit and its curve needs over ten years. A stall as any candidate counts.
 - A reading below a species' corrections is scaled toward zero, and one above keeps the last row's

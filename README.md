@@ -97,9 +97,11 @@ panics, which gets no reply.
 - `try` names the driest room, and that room can dry the board. It's left out only if no room can.
 - The answer is CONFIRM exactly when the board isn't ready, its room can dry it, and no reading of
   its last visit was too wet. One wet spot at that visit rules out both CONFIRM and READY.
-- Any other answer comes from the candidates' curves, which get just the readings since the board
-  last changed rooms. There's a date exactly when every candidate has one, and a stall if any has
-  stalled. What a curve makes of those readings is only tested.
+- Any other answer comes from the candidates' curves, which get just the visits since the board last
+  changed rooms. No visit counts as drier than any of its readings, even one from before the move.
+- There's a date exactly when every candidate has one, and never before the board's second visit in
+  its room. There's a stall if any candidate has stalled. What else a curve makes of the visits is
+  only tested.
 
 **The figures**
 - The ranges of moisture, width change and date include each candidate's own figure, and each end is

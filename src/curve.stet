@@ -24,13 +24,13 @@ const max_days_to_dry = 3_650.0
 
 pub type Forecast = dry_on(time.Date) | too_early | stalled
 
-data Visit { end: Moment, wettest: Moisture }
+pub data Visit { end: Moment, wettest: Moisture }
 
-// The history has to be in order of time.
-pub fn forecast(history: [Reading], species: Species, room: Room, limit: Percent) -> Forecast {
+// The visits have to be newest first.
+pub fn forecast(visits: [Visit], room: Room, limit: Percent) -> Forecast {
   proved require room.settles_at < limit
+  claim if result is :dry_on(_) { can_give_date(visits, limit) }
 
-  visits = visits_in(history, species)
   last = visits.first() else return :too_early
   if last.wettest <= limit { return :dry_on(time.date(last.end)) }
 
@@ -47,10 +47,19 @@ pub fn forecast(history: [Reading], species: Species, room: Room, limit: Percent
   :dry_on(time.date(last.end + Duration.from_seconds(seconds)))
 }
 
-// Returns the newest first.
-fn visits_in(history: [Reading], species: Species) -> List<Visit> {
+// It takes two visits to give a date for a board that's still too wet.
+pub spec fn can_give_date(visits: [Visit], limit: Percent) -> Bool {
+  visits.size >= 2 or (visits.size == 1 and visits[0].wettest <= limit)
+}
+
+// Returns the newest first. The history has to be in order of time.
+pub fn visits_in(history: [Reading], species: Species) -> List<Visit> {
+  claim if board.are_in_order(history) { are_visits_of(result, history, species) }
+
   var visits = List<Visit>()
-  for reading in reverse history {
+  for index, reading in reverse history {
+    invariant if board.are_in_order(history) { are_visits_of(visits, history[index..], species) }
+
     moisture = species.moisture(reading.value, reading.temperature)
     if edit visits.last() is some(visit) and visit.end - reading.at < visit_length {
       visit.wettest = max(visit.wettest, moisture)
@@ -60,6 +69,22 @@ fn visits_in(history: [Reading], species: Species) -> List<Visit> {
   }
 
   visits
+}
+
+// Visits end at readings, 12 hours or more apart, and none is drier than a reading that's in it.
+pub spec fn are_visits_of(visits: [Visit], history: [Reading], species: Species) -> Bool {
+  (every visit in visits {
+    any reading in history { reading.at == visit.end }
+  })
+    and (every j in 0..visits.size {
+      every i in 0..j { visits[i].end - visits[j].end >= 12h }
+    })
+    and every reading in history {
+      any visit in visits {
+        0s <= visit.end - reading.at < 12h
+          and species.moisture(reading.value, reading.temperature) <= visit.wettest
+      }
+    }
 }
 
 fn recent(visits: [Visit]) -> [Visit] {

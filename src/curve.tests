@@ -19,9 +19,14 @@ fn dry_on_day(number: Int) -> Forecast { :dry_on(time.date(noon(number))) }
 
 fn reading(at: Moment, value: MeterValue) -> Reading { Reading { at, value, temperature: 20 } }
 
-// Each reading is a day and a value. Wood settles at 6 in the room, and the limit is 8.
+// Wood settles at 6 in the room, and the limit is 8.
+fn forecast_of(history: [Reading], wood: Species = plain()) -> Forecast {
+  forecast(visits_in(history, wood), dry_room, 8)
+}
+
+// Each reading is a day and a value.
 fn forecast_after(readings: [(Int, MeterValue)]) -> Forecast {
-  forecast(readings.map(((number, value)) => reading(noon(number), value)), plain(), dry_room, 8)
+  forecast_of(readings.map(((number, value)) => reading(noon(number), value)))
 }
 
 test "an excess that halves every ten days goes on halving" {
@@ -35,13 +40,12 @@ test "a board that's dry already is dry on the day of its last visit" {
 
 test "one visit gives no date, however many readings it has" {
   expect forecast_after([]) == :too_early
-  expect forecast([reading(noon(0), 30), reading(noon(0) + 11h, 20)], plain(), dry_room, 8)
-    == :too_early
+  expect forecast_of([reading(noon(0), 30), reading(noon(0) + 11h, 20)]) == :too_early
 }
 
 test "a visit counts by its wettest spot" {
   history = [reading(noon(0), 38), reading(noon(10) - 1m, 22), reading(noon(10), 9)]
-  expect forecast(history, plain(), dry_room, 8) == dry_on_day(40)
+  expect forecast_of(history) == dry_on_day(40)
 }
 
 test "a pin on a nail doesn't move the date" {
@@ -77,7 +81,7 @@ test "a true curve's date is found, to within the meter's rounding" (half_life: 
     )
   })
 
-  expect forecast(history, plain(), dry_room, 8) is :dry_on(date)
+  expect forecast_of(history) is :dry_on(date)
     and time.days_between(time.date(noon(4 * half_life)), date).abs() <= 1 + half_life / 50
 }
 
@@ -88,7 +92,7 @@ test "a date is never before the last reading" (steps: List<(u8, MeterValue)>, r
     history.push(reading(at, value))
   }
 
-  if forecast(history, plain(), Room { settles_at: room }, room + 0.1) is :dry_on(date) {
+  if forecast(visits_in(history, plain()), Room { settles_at: room }, room + 0.1) is :dry_on(date) {
     expect date >= time.date(at)
   }
 }
@@ -104,14 +108,13 @@ test "a higher newest reading never brings the date forward, or gives one where 
     at += 1h * hours + 1s
   }
 
-  lower = forecast(earlier + [reading(at, min(a, b))], plain(), dry_room, 8)
-  higher = forecast(earlier + [reading(at, max(a, b))], plain(), dry_room, 8)
+  lower = forecast_of(earlier + [reading(at, min(a, b))])
+  higher = forecast_of(earlier + [reading(at, max(a, b))])
   if higher is :dry_on(later) { expect lower is :dry_on(date) and date <= later }
 }
 
 test "readings just 12 hours apart are two visits" {
-  expect forecast([reading(noon(0) - 12h, 38), reading(noon(0), 22)], plain(), dry_room, 8)
-    is :dry_on(_)
+  expect forecast_of([reading(noon(0) - 12h, 38), reading(noon(0), 22)]) is :dry_on(_)
 }
 
 // An excess that halves in 1,216 days takes 3,648 to go from 16 to 2.
@@ -181,6 +184,6 @@ test "the forecast agrees with a plain version" (seed: u64) {
     tenths = (tenths * (70 + rng.below(36)) / 100).clamp(40, 1_000)
     temperature: Celsius = if rng.below(4) == 0 { 32 } else { 20 }
     history.push(Reading { at, value: MeterValue(Percent.units(tenths)), temperature })
-    expect forecast(history, wood, dry_room, 8) == model_forecast(history, wood)
+    expect forecast_of(history, wood) == model_forecast(history, wood)
   }
 }

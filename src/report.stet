@@ -1,5 +1,5 @@
 // What the server tells a meter about one reading.
-part higher_readings
+part higher_readings, two_visits
 
 import time
 import ./air { Destination, Room }
@@ -84,10 +84,7 @@ pub fn of(reading: Reading, facts: Facts) -> Report {
 
   // Nor is one promised until the board has had two visits in that room.
   claim if result.verdict is :drying(_) and board.are_in_order(facts.history) {
-    any first in facts.history {
-      first.at >= (facts.board.moved_at else first.at)
-        and any second in facts.history { second.at - first.at >= 12h }
-    }
+    has_two_visits_in_room(facts)
   }
 
   // The ranges cover every candidate, and each end is some candidate's own figure.
@@ -97,8 +94,7 @@ pub fn of(reading: Reading, facts: Facts) -> Report {
 
   claim is_range_of_changes(result.width_change, reading, facts)
 
-  // Any other answer is by the candidates' curves, from just the readings since the board was
-  // moved.
+  // Any other answer is by the candidates' curves, from just the visits since the board was moved.
   claim if not is_ready and can_dry and not looks_dry {
     follows_curves(result.verdict, facts, limit)
   }
@@ -139,13 +135,36 @@ fn combine(forecasts: [Forecast]) -> Verdict {
   })))
 }
 
-// How a board dried in another room says nothing about this one.
 fn verdict_by_curves(facts: Facts, limit: Percent) -> Verdict {
   proved require facts.room.settles_at < limit
   claim follows_curves(result, facts, limit)
+  claim if result is :drying(_) and board.are_in_order(facts.history) {
+    has_two_visits_in_room(facts)
+      or readiness.has_dry_last_visit(facts.history, facts.candidates, limit)
+  }
 
-  in_this_room = facts.history.filter(reading => facts.board.was_in_its_room(reading.at))
-  combine(facts.candidates.map(species => curve.forecast(in_this_room, species, facts.room, limit)))
+  forecasts =
+    facts.candidates.map(it => curve.forecast(visits_in_room(facts, it), facts.room, limit))
+  prove every i in 0..forecasts.size {
+    if forecasts[i] is :dry_on(_) {
+      curve.can_give_date(visits_since_move(facts, facts.candidates[i]), limit)
+    }
+  }
+
+  prove if board.are_in_order(facts.history) and (every it in forecasts { it is :dry_on(_) }) {
+    has_two_visits_in_room(facts)
+      or readiness.has_dry_last_visit(facts.history, facts.candidates, limit)
+  } by {
+    date_takes_two_visits(facts, limit)
+  }
+
+  combine(forecasts)
+}
+
+// How a board dried in another room says nothing about this one. But a visit during which it was
+// moved counts whole, since a spot that was wet just before the move is still wet.
+fn visits_in_room(facts: Facts, species: Species) -> List<curve.Visit> {
+  curve.visits_in(facts.history, species).filter(visit => facts.board.was_in_its_room(visit.end))
 }
 
 fn width_change_range(reading: Reading, facts: Facts) -> Span<Millimeters> {
@@ -175,15 +194,18 @@ fn width_changes(species: Species, reading: Reading, facts: Facts) -> List<Milli
   })
 }
 
-// The claims' terms below choose the readings and the cuts for themselves, so that they'd notice if
+// The claims' terms below choose the visits and the cuts for themselves, so that they'd notice if
 // the code above chose wrongly.
 spec fn follows_curves(answer: Verdict, facts: Facts, limit: Percent) -> Bool {
-  since_move = facts.history.filter(it => it.at >= (facts.board.moved_at else it.at))
   facts.room.settles_at < limit
     and sums_up(
       answer,
-      facts.candidates.map(species => curve.forecast(since_move, species, facts.room, limit)),
+      facts.candidates.map(it => curve.forecast(visits_since_move(facts, it), facts.room, limit)),
     )
+}
+
+spec fn visits_since_move(facts: Facts, species: Species) -> [curve.Visit] {
+  curve.visits_in(facts.history, species).filter(it => it.end >= (facts.board.moved_at else it.end))
 }
 
 // There are dates just if each candidate has one, and a stall as any candidate counts.

@@ -1,0 +1,60 @@
+// Why a board gets no date until it has had two visits in its room.
+part of report
+
+spec fn has_two_visits_in_room(facts: Facts) -> Bool {
+  any first in facts.history {
+    first.at >= (facts.board.moved_at else first.at)
+      and any second in facts.history { second.at - first.at >= 12h }
+  }
+}
+
+// With one visit, each candidate would have to be dry already, and the answer would be CONFIRM.
+proof fn date_takes_two_visits(facts: Facts, limit: Percent) {
+  require board.are_in_order(facts.history)
+  require every it in facts.candidates { curve.can_give_date(visits_since_move(facts, it), limit) }
+  claim has_two_visits_in_room(facts)
+    or readiness.has_dry_last_visit(facts.history, facts.candidates, limit)
+
+  if has_two_visits_in_room(facts) { return }
+
+  prove every it in facts.candidates { is_dry_at_last_visit(facts.history, it, limit) } by {
+    lone_visit_is_dry(facts, it, limit)
+  }
+
+  prove is_dry_at_last_visit(facts.history, facts.candidates[0], limit)
+  newest = facts.history[facts.history.size - 1]
+  prove every reading in facts.history {
+    reading.at <= newest.at
+      and if newest.at - reading.at < 12h { readiness.reads_dry(reading, facts.candidates, limit) }
+  }
+}
+
+spec fn is_dry_at_last_visit(history: [Reading], species: Species, limit: Percent) -> Bool {
+  history.size > 0 and every reading in history {
+    if history[history.size - 1].at - reading.at < 12h {
+      species.moisture(reading.value, reading.temperature) <= limit
+    }
+  }
+}
+
+proof fn lone_visit_is_dry(facts: Facts, species: Species, limit: Percent) {
+  require board.are_in_order(facts.history)
+  require curve.can_give_date(visits_since_move(facts, species), limit)
+  require not has_two_visits_in_room(facts)
+  claim is_dry_at_last_visit(facts.history, species, limit)
+
+  all = curve.visits_in(facts.history, species)
+  here = visits_since_move(facts, species)
+  prove every j in 0..here.size {
+    every i in 0..j { here[i].end - here[j].end >= 12h }
+  }
+
+  prove every visit in here {
+    all.has(visit) and visit.end >= (facts.board.moved_at else visit.end)
+  }
+
+  prove here.size == 1
+  prove all.has(here[0]) and here[0].wettest <= limit
+  prove every visit in all { visit == here[0] or here[0].end - visit.end >= 12h }
+  prove facts.history.size > 0 and here[0].end <= facts.history[facts.history.size - 1].at
+}

@@ -363,6 +363,17 @@ test "a board that's dry as one candidate has no date until the others do" {
   })
 }
 
+test "a few days without a change aren't a stall, if the board is much drier than weeks before" {
+  with_server(() => {
+    expect describe(0, "ipe 200 flat dry-room") == "OK"
+    _ = measure(0, "30")
+    for day_number in 60..63 { expect measure(day_number, "13").starts_with("DRYING ") }
+
+    expect measure(63, "13").starts_with("MEASURE-AGAIN ")
+    expect measure(81, "13").starts_with("STALLED ")
+  })
+}
+
 test "a board that's drying fast in damp air gets no date, and starts a new curve when it's moved" {
   with_server(() => {
     expect describe(0, "ipe 200 flat shed") == "OK"

@@ -85,6 +85,25 @@ test "a true curve's date is found, to within the meter's rounding" (half_life: 
     and time.days_between(time.date(noon(4 * half_life)), date).abs() <= 1 + half_life / 50
 }
 
+// The board is on a true curve. It's left alone for weeks at a time, and then read every day.
+test "a board hasn't stalled while three weeks' drying would show on the meter" (
+  half_life: HalfLife,
+  seed: u64,
+) {
+  meter_step = each(1, 5, 10)  // This and the excess are in tenths.
+  var rng = random.new(seed), history = List<Reading>(), number = 0
+  for _ in 0..20 {
+    excess = 320.0 * 0.5.pow(F64(number) / F64(half_life))
+    lost_in_three_weeks = excess * (2.0.pow(21.0 / F64(half_life)) - 1.0)
+    if lost_in_three_weeks <= F64(meter_step) { return }
+
+    steps = ((60.0 + excess) / F64(meter_step)).round().to_int() else panic("it's small")
+    history.push(reading(noon(number), MeterValue(Percent.units(steps * meter_step))))
+    expect forecast_of(history) != :stalled
+    number += if rng.below(5) == 0 { rng.between(7, 90) } else { 1 }
+  }
+}
+
 test "a date is never before the last reading" (steps: List<(u8, MeterValue)>, room: MeterValue) {
   var at = noon(0), history = List<Reading>()
   for (hours, value) in steps {

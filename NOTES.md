@@ -47,8 +47,10 @@
 - The curve uses the visits since the board last changed rooms: those within 60 days of the newest,
   and at least the last five. A visit during which it was moved counts whole, in the new room.
   Readiness uses readings from any room.
-- A board has stalled if it's no drier than at its latest visit of three weeks or more before, or if
-  there is such a visit and its curve needs over ten years. A stall as any candidate counts.
+- A board has stalled if it's no drier than at its latest visit of three weeks or more before. A
+  stall as any candidate counts.
+- A curve that needs over ten years gives no date. It's a stall if the pairs of visits that are three
+  weeks or more apart are that flat too, among the curve's and that one. Otherwise it's MEASURE-AGAIN.
 - A reading below a species' corrections is scaled toward zero, and one above keeps the last row's
   offset.
 - New tables and a corrected species also apply to earlier readings. If a board's room or one of its

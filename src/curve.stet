@@ -37,10 +37,14 @@ pub fn forecast(visits: [Visit], room: Room, limit: Percent) -> Forecast {
   long_ago = visits.first_where(visit => last.end - visit.end >= stall_time)
   if long_ago is some(visit) and visit.wettest <= last.wettest { return :stalled }
 
-  rate = drying_rate(recent(visits), room) else return :too_early
+  rate = drying_rate(recent(visits), room, min_gap: visit_length) else return :too_early
   to_lose = log_excess(last.wettest, room) - log_excess(limit, room)
   if to_lose > rate * max_days_to_dry {
-    return if long_ago is none { :too_early } else { :stalled }
+    // A meter may show no change for days on a board that's drying well, so it takes visits that
+    // are weeks apart to show a stall.
+    long_rate =
+      drying_rate(back_to_long_ago(visits), room, min_gap: stall_time) else return :too_early
+    return if to_lose > long_rate * max_days_to_dry { :stalled } else { :too_early }
   }
 
   seconds = (to_lose / rate * day.float_seconds()).to_int() else panic("that's at most ten years")
@@ -92,17 +96,26 @@ fn recent(visits: [Visit]) -> [Visit] {
   visits.first_items(max(in_period, enough_visits))
 }
 
-// Returns how far the logarithm falls in a day, or none if there aren't two visits to go by.
+// Returns the recent visits, and one more if that's needed to go back as far as `stall_time`.
+fn back_to_long_ago(visits: [Visit]) -> [Visit] {
+  since_long_ago = visits.count(visit => visits[0].end - visit.end < stall_time)
+  visits.first_items(max(recent(visits).size, since_long_ago + 1))
+}
+
+// Returns how far the logarithm falls in a day, or none if no two visits are `min_gap` apart.
 //
-// This is the median slope over all pairs of visits (the Theil-Sen fit). Old beams are full of
+// This is the median slope over all such pairs (the Theil-Sen fit). Old beams are full of
 // nails, and one pin on a nail would drag a least-squares line far off.
-fn drying_rate(visits: [Visit], room: Room) -> F64? {
+fn drying_rate(visits: [Visit], room: Room, min_gap: Duration) -> F64? {
   on_curve = visits.filter(visit => visit.wettest > room.settles_at)
   var rates = List<F64>()
   for index, later in on_curve {
     for earlier in on_curve[index + 1..] {
+      gap = later.end - earlier.end
+      if gap < min_gap { continue }
+
       fall = log_excess(earlier.wettest, room) - log_excess(later.wettest, room)
-      rates.push(fall * day.float_seconds() / (later.end - earlier.end).float_seconds())
+      rates.push(fall * day.float_seconds() / gap.float_seconds())
     }
   }
 

@@ -65,6 +65,17 @@ test "a board that isn't getting drier has no date, and has stalled after three 
   expect forecast_after([(0, 30), (100, 29.9)]) == :stalled
 }
 
+test "a board that only wobbles has stalled, even on a day when it reads low" {
+  wobble: List<MeterValue> = [15.1, 15, 14.9, 15]
+  expect forecast_after(List.filled_by(43, number => (number, wobble[number % 4]))) == :stalled
+}
+
+test "a flat week is judged against the visit before it, however long ago that was" {
+  week: List<(Int, MeterValue)> = List.filled_by(7, number => (100 + number, 15))
+  expect forecast_after([(0, 30)] + week) == :too_early
+  expect forecast_after([(0, 15.1)] + week) == :stalled
+}
+
 test "a visit that was drier than the room isn't on the curve" {
   expect forecast_after([(0, each(5, 6)), (5, 20)]) == :too_early
   expect forecast_after([(0, 5), (1, 38), (11, 22)]) == dry_on_day(41)
@@ -167,28 +178,40 @@ fn model_forecast(history: [Reading], wood: Species) -> Forecast {
   long_ago = visits.filter(it => it.0 <= now - 24h * 21)
   if not long_ago.is_empty() and moisture >= long_ago[0].1 { return :stalled }
 
-  var halvings_a_second = List<F64>()
+  var halvings_a_second = List<F64>(), over_weeks = List<F64>()
   for i, (later, drier) in visits {
     for j, (earlier, wetter) in visits {
-      if i < j and (j < 5 or earlier >= now - 24h * 60) and drier > 6.0 and wetter > 6.0 {
-        halvings_a_second.push(
-          ((wetter - 6.0) / (drier - 6.0)).log2() / (later - earlier).float_seconds()
-        )
+      if i >= j or drier <= 6.0 or wetter <= 6.0 { continue }
+
+      slope = ((wetter - 6.0) / (drier - 6.0)).log2() / (later - earlier).float_seconds()
+      is_recent = j < 5 or earlier >= now - 24h * 60
+      if is_recent { halvings_a_second.push(slope) }
+      if later - earlier >= 24h * 21 and (is_recent or earlier == long_ago[0].0) {
+        over_weeks.push(slope)
       }
     }
   }
 
+  if halvings_a_second.is_empty() { return :too_early }
+
+  seconds = model_seconds_to_dry(moisture, halvings_a_second) else {
+    is_flat = not over_weeks.is_empty() and model_seconds_to_dry(moisture, over_weeks) is none
+    return if is_flat { :stalled } else { :too_early }
+  }
+
+  :dry_on(time.date(now + Duration.from_seconds(seconds)))
+}
+
+// Goes by the median of the slopes, and returns none if that takes over ten years.
+fn model_seconds_to_dry(moisture: F64, halvings_a_second: [F64]) -> Int? {
   var middle = halvings_a_second.sorted_by(it => it)
-  if middle.is_empty() { return :too_early }
   while middle.size > 2 { middle = copy middle[1..middle.size - 1] }
 
   rate = (middle[0] + middle[middle.size - 1]) / 2.0
   seconds = ((moisture - 6.0) / 2.0).log2() / rate
-  if rate <= 0.0 or seconds > 3_650.0 * 86_400.0 {
-    return if long_ago.is_empty() { :too_early } else { :stalled }
-  }
+  if rate <= 0.0 or seconds > 3_650.0 * 86_400.0 { return none }
 
-  :dry_on(time.date(now + Duration.from_seconds(seconds.to_int() else panic("it's in range"))))
+  seconds.to_int() else panic("it's in range")
 }
 
 // Generated lists seldom look like drying wood, so this draws a board that mostly gets drier, and

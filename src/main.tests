@@ -90,6 +90,18 @@ test "a time in the future or over a year ago is refused" {
   })
 }
 
+test "the limits on a request's time are right to the second" {
+  (offset, expected) = each(
+    (10m + 1s, "ERR wrong-clock"),
+    (10m - 1s, "OK"),
+    (1s - day * 366, "OK"),
+    (-1s - day * 366, "ERR wrong-clock"),
+  )
+  with_server(() => {
+    expect ask("BOARD", Clock.now() + offset, "ipe 200 flat shed") == expected
+  })
+}
+
 test "a description survives a power failure" {
   with_server(() => {
     expect describe(1, "ipe 200 flat shed") == "OK"

@@ -4,15 +4,31 @@
 - **What tells a retransmission from a new reading?** The spec's four fields can't, since a board may
   well read the same twice. So a meter also sends the time at which it took the reading, and a board
   and a time identify one reading. That needs meters with clocks.
+- **How far should a meter's clock be trusted?** A reading may be up to 366 days late, so a slow clock
+  passes for a late reading. Two dry readings in one minute make a board READY if one meter is a day
+  slow, and a wet reading from a meter that's three days slow doesn't take that back. Refusing
+  readings that are over a few hours old would stop this, but also a meter that was out of reach.
 - **Where do a board's species, width and room come from?** A meter doesn't send them, so a board is
   described once beforehand, and again if it moves to another room.
 - **How dry is dry enough?** Taken to be at most 2 points above the moisture at which wood settles in
   the destination's air.
 - **How far apart must two readings be?** Taken to be 12 hours, so that pressing the button twice
   doesn't make a board ready.
+- **How old may a dry visit be?** There's no limit, so one dry reading today makes a board READY if
+  its last visit, eleven months ago, was dry too, even if it has been in a damp room since. The
+  earlier visit could be made to expire, or to count only until the board is moved.
+- **Should visits that are close together count for less?** Each pair of visits has the same say in
+  the curve, so a few daily ones outvote months of history. On simulated boards, with a meter that's
+  off by up to 0.2, weekly or monthly visits gave the time left to about a tenth. One old visit and
+  then five daily ones gave from 0.4 to 7 times the truth, or MEASURE-AGAIN. Weighting pairs by their
+  gap should help, but would give one bad reading more say. Real histories should decide it.
+- **Should one odd reading be enough for STALLED?** It is, if it's the newest and hit a nail, or was
+  too low three weeks before. A board that got wet again is also STALLED while it dries back to where
+  it was. Going by the curve alone would avoid these, but would notice a real stall later.
 - **No species tables came with the spec.** The server reads them from files. The samples only show
   the format, and the studio has to replace them.
-- **Who may send?** The spec names no sign-in, so anyone who can reach the port may.
+- **Who may send?** The spec names no sign-in, so anyone who can reach the port may. Since nothing is
+  ever removed, a stranger can use up all 100,000 boards for good in a few seconds.
 
 ## Rules that must always hold
 1. A board is never called ready on one reading alone, nor while its newest reading is too wet.

@@ -56,7 +56,7 @@ that applies:
 | `READY` | It was dry enough at its last two visits. A visit is a reading and any in the 12 hours before it. |
 | `DRIER-ROOM try=ROOM` | This room's air can't dry it enough. `try` is left out if no room's can. |
 | `CONFIRM` | It looks dry. Measure it again in 12 hours or more. |
-| `STALLED` | The room should do, but after three weeks the board is hardly drying, if at all. |
+| `STALLED` | The room should do, but the board is hardly drier than three weeks before, if at all. |
 | `MEASURE-AGAIN` | Its visits in this room don't give a drying curve yet. |
 | `DRYING ready=DATE` | It's likely to be dry enough on that date. Two dry visits then make it ready. |
 
@@ -79,7 +79,8 @@ They're read at startup. Names are made of a-z, 0-9 and hyphens.
 ## What's proved
 The proofs begin at a request that has been parsed and tables that have been loaded, and end at the
 text of the answer. They take the store to work as documented, and say nothing of a request that
-panics, which gets no reply.
+panics, which gets no reply. A reading's time is whatever its meter said, so a meter whose clock is
+12 hours slow can make one visit pass for two.
 
 **Which facts an answer goes by**
 - A reading is answered from all of its board's readings and no others, each once and in order of
@@ -99,9 +100,8 @@ panics, which gets no reply.
   its last visit was too wet. One wet spot at that visit rules out both CONFIRM and READY.
 - Any other answer comes from the candidates' curves, which get just the visits since the board last
   changed rooms. No visit counts as drier than any of its readings, even one from before the move.
-- There's a date exactly when every candidate has one, and never before the board's second visit in
-  its room. There's a stall if any candidate has stalled. What else a curve makes of the visits is
-  only tested.
+- A board gets a date exactly when every candidate has one, which takes at least two visits in its
+  room. It has stalled if any candidate has. Each candidate's date or stall is only tested.
 
 **The figures**
 - The ranges of moisture, width change and date include each candidate's own figure, and each end is
@@ -131,6 +131,7 @@ that time being right in the data that the server starts with, which isn't check
 - The correction between a table's rows and at other temperatures, the moisture at which wood
   settles, and the drying curve. They're tested against worked examples, and the curve against a
   plain version too. None of the figures has been tried on real wood.
+- That a board on a true curve isn't called stalled while three weeks' drying would show on the meter.
 - That a higher newest reading never brings a candidate's date forward, or gives it one.
 - Reading the requests and the tables, and which `ERR` word a refusal gets.
 - In a reply's text, the board and time, the words STALLED and MEASURE-AGAIN, how the three ranges are

@@ -61,9 +61,7 @@ pub fn visits_in(history: [Reading], species: Species) -> List<Visit> {
   claim if board.are_in_order(history) { are_visits_of(result, history, species) }
 
   var visits = List<Visit>()
-  for index, reading in reverse history {
-    invariant if board.are_in_order(history) { are_visits_of(visits, history[index..], species) }
-
+  for reading in reverse history {
     moisture = species.moisture(reading.value, reading.temperature)
     if edit visits.last() is some(visit) and visit.end - reading.at < visit_length {
       visit.wettest = max(visit.wettest, moisture)

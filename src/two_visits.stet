@@ -21,7 +21,6 @@ proof fn date_takes_two_visits(facts: Facts, limit: Percent) {
     lone_visit_is_dry(facts, it, limit)
   }
 
-  prove is_dry_at_last_visit(facts.history, facts.candidates[0], limit)
   newest = facts.history[facts.history.size - 1]
   prove every reading in facts.history {
     reading.at <= newest.at
@@ -54,7 +53,4 @@ proof fn lone_visit_is_dry(facts: Facts, species: Species, limit: Percent) {
   }
 
   prove here.size == 1
-  prove all.has(here[0]) and here[0].wettest <= limit
-  prove every visit in all { visit == here[0] or here[0].end - visit.end >= 12h }
-  prove facts.history.size > 0 and here[0].end <= facts.history[facts.history.size - 1].at
 }

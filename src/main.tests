@@ -445,3 +445,69 @@ test "a higher earlier reading may bring the date forward" {
     expect measure(7, "19").starts_with("DRYING ready={time.date(on_day(7 + days_to_go))} ")
   })
 }
+
+// The sample tables' figures. The limit for Brasília is 9.6, and a reading of 9.0 is 8.2.
+const jatoba_files: [(Str, [u8])] = [
+  ("tables/species.csv", "{species_header}jatoba,0.75,23,4.5,8.5\n"),
+  (
+    "tables/corrections.csv",
+    "species,reading,moisture\njatoba,7,6.6\njatoba,12,10.6\njatoba,18,15.4\njatoba,24,20.2\njatoba,28,23.8\n",
+  ),
+  ("tables/rooms.csv", "name,celsius,humidity\nshed,26,80\nloft,30,60\ndry-room,30,35\n"),
+  ("tables/destinations.csv", "name,celsius,humidity\nbrasilia,24,40\n"),
+]
+
+fn morning(date: Str) -> Moment { time.parse("{date}T09:00:00Z") else panic("that's no date") }
+
+// It's 2027-01-09, and a jatobá board has been in the dry room since the given date.
+fn with_jatoba(since: Str, scenario: fn()) {
+  scenarios.run(main, settings: arguments, files: jatoba_files, () => {
+    scenarios.move_clock(morning("2027-01-09") - Clock.now())
+    udp_connect_to("meter", server_port)
+    expect ask("BOARD", morning(since), "jatoba 240 flat dry-room") == "OK"
+    scenario()
+  })
+}
+
+fn measure_at(at: Moment, value: Str) -> Text { ask("READ", at, "{value} 20 brasilia") }
+
+// Sends a reading of 9.0, and expects this answer and count of readings.
+fn expect_dry(at: Moment, answer: Str, readings: Int) {
+  expect measure_at(at, "9.0")
+    == "{answer} limit=9.6 moisture=8.2 width-change=-0.6 readings={readings}"
+}
+
+test "a dry visit of eleven months ago doesn't help to make a board ready" {
+  with_jatoba("2026-02-09", () => {
+    expect_dry(morning("2026-02-09"), "CONFIRM", 1)
+    expect ask("BOARD", morning("2026-02-10"), "jatoba 240 flat shed") == "OK"
+    expect_dry(morning("2027-01-05"), "DRIER-ROOM try=dry-room", 2)
+    expect_dry(morning("2027-01-06"), "READY", 3)
+  })
+}
+
+test "dry visits just 35 days apart make a board ready, even if it was moved between them" {
+  room = each("dry-room", "shed")
+  with_jatoba("2026-11-01", () => {
+    expect_dry(morning("2026-11-01"), "CONFIRM", 1)
+    expect ask("BOARD", morning("2026-11-02"), "jatoba 240 flat {room}") == "OK"
+    expect_dry(morning("2026-12-06"), "READY", 2)
+  })
+}
+
+test "dry visits any further apart don't, until a late reading falls between them" {
+  with_jatoba("2026-11-01", () => {
+    expect_dry(morning("2026-11-01"), "CONFIRM", 1)
+    expect_dry(morning("2026-12-06") + 1s, "CONFIRM", 2)
+    expect_dry(morning("2026-11-01"), "CONFIRM", 2)
+    expect_dry(morning("2026-11-20"), "READY", 3)
+  })
+}
+
+test "the 35 days run to a visit's last reading" {
+  with_jatoba("2026-11-01", () => {
+    expect_dry(morning("2026-11-01"), "CONFIRM", 1)
+    expect_dry(morning("2026-12-06") - 1h, "READY", 2)
+    expect_dry(morning("2026-12-06") + 1h, "CONFIRM", 3)
+  })
+}

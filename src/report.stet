@@ -71,6 +71,18 @@ pub fn of(reading: Reading, facts: Facts) -> Report {
     }
   }
 
+  // Nor on one fresh visit alone. It was also dry from 12 hours to 35 days before its newest
+  // reading, and hasn't been wet since.
+  claim if result.verdict is :ready {
+    any earlier in facts.history {
+      (any later in facts.history { later.at - earlier.at >= 12h })
+        and every other in facts.history {
+          other.at - earlier.at <= 24h * 35
+            and if other.at >= earlier.at { readiness.reads_dry(other, facts.candidates, limit) }
+        }
+    }
+  }
+
   // One spot that was too wet at the last visit is enough to keep a board from passing for dry.
   claim every spot in facts.history {
     if not readiness.reads_dry(spot, facts.candidates, limit)

@@ -14,9 +14,6 @@
   the destination's air.
 - **How far apart must two readings be?** Taken to be 12 hours, so that pressing the button twice
   doesn't make a board ready.
-- **How old may a dry visit be?** There's no limit, so one dry reading today makes a board READY if
-  its last visit, eleven months ago, was dry too, even if it has been in a damp room since. The
-  earlier visit could be made to expire, or to count only until the board is moved.
 - **Should visits that are close together count for less?** Each pair of visits has the same say in
   the curve, so a few daily ones outvote months of history. On simulated boards, with a meter that's
   off by up to 0.2, weekly or monthly visits gave the time left to about a tenth. One old visit and
@@ -31,7 +28,9 @@
   ever removed, a stranger can use up all 100,000 boards for good in a few seconds.
 
 ## Rules that must always hold
-1. A board is never called ready on one reading alone, nor while its newest reading is too wet.
+1. A board is never READY unless it was dry at two visits that are from 12 hours to 35 days apart,
+   with no wet reading since. So it's never called ready on one reading alone, nor while its newest
+   reading is too wet.
 2. A reading counts once, however often and in whatever order it arrives.
 3. No ready date is promised when the storage air can't dry the board enough.
 4. If a board's species is unknown, every answer covers all of its listed candidates.
@@ -55,6 +54,9 @@
 - The verdict is always for the board's whole history, even in the reply to a late or repeated
   reading. The moisture and the width change are for the reading that was sent.
 - A visit counts by its wettest reading. One wet reading makes a ready board need two more dry visits.
+- If a board's last two visits are dry but over 35 days apart, it's answered as one with a single dry
+  visit, even if it was READY before. Exactly 35 days will do. Only the readings' times decide this,
+  and not the server's clock or a move.
 - A board that's drier than its destination is ready too, and its width change is positive.
 - A board that's ready is called ready even in a damp room. One with just one dry visit there is told
   that it needs a drier room, since it would take up moisture again.

@@ -53,16 +53,19 @@ that applies:
 
 | Answer | Means |
 |-|-|
-| `READY` | It was dry enough at its last two visits. A visit is a reading and any in the 12 hours before it. |
+| `READY` | It was dry enough at its last two visits, which were at most 35 days apart. |
 | `DRIER-ROOM try=ROOM` | This room's air can't dry it enough. `try` is left out if no room's can. |
-| `CONFIRM` | It looks dry. Measure it again in 12 hours or more. |
+| `CONFIRM` | It looks dry. Measure it again in 12 hours to 35 days. |
 | `STALLED` | The room should do, but the board is hardly drier than three weeks before, if at all. |
 | `MEASURE-AGAIN` | Its visits in this room don't give a drying curve yet. |
 | `DRYING ready=DATE` | It's likely to be dry enough on that date. Two dry visits then make it ready. |
 
-Then come `limit`, the most moisture that the destination allows, in percent; `moisture`, this
-reading corrected; `width-change`, in mm from this reading until it settles at the destination; and
-`readings`, how many the board has had. Where candidates differ, a value is a range, `low..high`.
+A visit is a reading and any in the 12 hours before it. Its time is that of its last reading.
+
+After the answer come `limit`, the most moisture that the destination allows, in percent;
+`moisture`, this reading corrected; `width-change`, in mm from this reading until it settles at the
+destination; and `readings`, how many the board has had. Where candidates differ, a value is a range,
+`low..high`.
 
 `RETRY` means that saving failed, so send the request again. `ERR word` means that it was refused and
 changed nothing. The word is `bad-…` for a malformed field, `no-such-…` for an unknown board or name,
@@ -90,9 +93,9 @@ panics, which gets no reply. A reading's time is whatever its meter said, so a m
   `readings` is the size of the history that it went by.
 
 **The verdict**
-- A board is called ready exactly when it has two readings 12 hours or more apart, and no reading has
-  been too wet, as any candidate, since 12 hours before the first. So one reading is never enough,
-  and the newest is never too wet.
+- A board is called ready exactly when it has a reading from 12 hours to 35 days before its newest,
+  and no reading has been too wet, as any candidate, since 12 hours before that one. So one reading
+  is never enough, nor is one fresh visit, and the newest is never too wet.
 - No date is given unless wood in the board's room settles under the limit. If it doesn't, a board
   that isn't ready is always told that it needs a drier room.
 - `try` names the driest room, and that room can dry the board. It's left out only if no room can.

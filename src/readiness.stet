@@ -10,6 +10,9 @@ import ./units { Percent }
 // A visit ends with its newest reading, and lasts just under this long.
 pub const visit_length = 12h
 
+// An earlier visit than this says nothing about the board now. It allows for a monthly round.
+const max_visit_gap = 24h * 35
+
 const margin: Percent = 2
 
 // Returns the most moisture that a board may have.
@@ -18,14 +21,16 @@ pub fn limit_for(destination: Destination) -> Percent { destination.settles_at +
 // Wood only ever gets close to the moisture at which it settles, so that has to be under the limit.
 pub fn can_dry(room: Room, limit: Percent) -> Bool { room.settles_at < limit }
 
-// A board is ready once it has been dry at its last two visits, whichever candidate it is.
+// A board is ready once it has been dry at its last two visits, whichever candidate it is, unless
+// they're too far apart.
 pub fn is_ready(history: [Reading], candidates: [Species], limit: Percent) -> Bool {
   claim result == has_two_dry_visits(history, candidates, limit)
 
   newest = history.max_by(reading => reading.at) else return false
   earlier = history.filter(reading => newest.at - reading.at >= visit_length)
   previous = earlier.max_by(reading => reading.at) else return false
-  is_dry_from_visit(previous.at, history, candidates, limit)
+  newest.at - previous.at <= max_visit_gap
+    and is_dry_from_visit(previous.at, history, candidates, limit)
 }
 
 pub fn is_last_visit_dry(history: [Reading], candidates: [Species], limit: Percent) -> Bool {
@@ -48,11 +53,13 @@ fn is_dry_from_visit(
   )
 }
 
-// Two readings are 12 hours apart, and none has been too wet since 12 hours before the first.
+// A reading is from 12 hours to 35 days before the newest, and none has been too wet since 12 hours
+// before it.
 pub spec fn has_two_dry_visits(history: [Reading], candidates: [Species], limit: Percent) -> Bool {
   any first in history {
     (any second in history { second.at - first.at >= 12h }) and every reading in history {
-      if first.at - reading.at < 12h { reads_dry(reading, candidates, limit) }
+      reading.at - first.at <= 24h * 35
+        and if first.at - reading.at < 12h { reads_dry(reading, candidates, limit) }
     }
   }
 }

@@ -37,6 +37,14 @@ test "two dry visits are enough, in any order, and the limit itself is dry" {
   expect not is_ready_after([(0, 10), (12, 10.1)])
 }
 
+test "the last two visits have to be within 35 days, each by its last reading" {
+  expect is_ready_after([(0, 9), (840, 9)])
+  expect not is_ready_after([(0, 9), (841, 9)])
+  expect is_ready_after([(0, 9), (11, 9), (851, 9)])
+  expect not is_ready_after([(0, 9), (24, 9), (865, 9)])
+  expect is_ready_after([(0, 9), (2_000, 9), (2_012, 9)])
+}
+
 test "one wet spot spoils its visit" {
   expect not is_ready_after([(0, 14), (1, 9), (24, 9)])
   expect not is_ready_after([(0, 9), (24, 14), (25, 9)])

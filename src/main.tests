@@ -511,3 +511,40 @@ test "the 35 days run to a visit's last reading" {
     expect_dry(morning("2026-12-06") + 1h, "CONFIRM", 3)
   })
 }
+
+test "daily visits that hardly differ don't outvote eight weeks of drying" {
+  with_jatoba("2026-11-01", () => {
+    expect measure_at(morning("2026-11-01"), "26.0").starts_with("MEASURE-AGAIN ")
+    dates = ["2027-03-27", "2027-03-29", "2027-03-30", "2027-04-01", "2027-04-01"]
+    for i, value in ["17.2", "17.3", "17.1", "17.2", "17.1"] {
+      answer = measure_at(morning("2026-12-27") + day * i, value)
+      expect answer.starts_with("DRYING ready={dates[i]} ")
+    }
+  })
+}
+
+test "two visits 12 hours apart give no date" {
+  with_jatoba("2026-11-01", () => {
+    _ = measure_at(morning("2026-11-01"), "26.0")
+    expect measure_at(morning("2026-11-01") + 12h, "25.5")
+      == "MEASURE-AGAIN limit=9.6 moisture=21.6 width-change=-12.5 readings=2"
+  })
+}
+
+test "a first date takes visits five days apart, to the second" {
+  with_jatoba("2026-11-01", () => {
+    _ = measure_at(morning("2026-11-01"), "26.0")
+    expect measure_at(morning("2026-11-06") - 1s, "25.0").starts_with("MEASURE-AGAIN ")
+    expect measure_at(morning("2026-11-06"), "25.0")
+      == "DRYING ready=2027-03-18 limit=9.6 moisture=21.1 width-change=-12.1 readings=3"
+  })
+}
+
+test "a board that's no drier than months before has stalled, however close its last five visits" {
+  with_jatoba("2026-09-01", () => {
+    _ = measure_at(morning("2026-09-01"), "17.0")
+    for i, value in ["17.4", "17.3", "17.2", "17.1", "17.0"] {
+      expect measure_at(morning("2026-12-27") + day * i, value).starts_with("STALLED ")
+    }
+  })
+}

@@ -56,6 +56,12 @@ pub spec fn can_give_date(visits: [Visit], limit: Percent) -> Bool {
   visits.size >= 2 or (visits.size == 1 and visits[0].wettest <= limit)
 }
 
+pub spec fn span_five_days(visits: [Visit]) -> Bool {
+  any later in visits {
+    any earlier in visits { later.end - earlier.end >= 24h * 5 }
+  }
+}
+
 // Returns the newest first. The history has to be in order of time.
 pub fn visits_in(history: [Reading], species: Species) -> List<Visit> {
   claim if board.are_in_order(history) { are_visits_of(result, history, species) }

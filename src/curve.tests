@@ -96,6 +96,27 @@ test "a true curve's date is found, to within the meter's rounding" (half_life: 
     and time.days_between(time.date(noon(4 * half_life)), date).abs() <= 1 + half_life / 50
 }
 
+// The board is on a true curve, and the meter is off by up to 0.1. It's read once, left for five to
+// eight weeks, and then read every 12 or 24 hours for four days.
+test "a few days of close visits leave the time to go right to a tenth" (seed: u64) {
+  var rng = random.new(seed)
+  half_life = F64(rng.between(30, 100))
+  resumed = noon(rng.between(35, 56))
+  var history: List<Reading> = [reading(noon(0), 38)]
+  var at = resumed
+  while at <= resumed + day * 4 {
+    days_gone = (at - noon(0)).float_seconds() / day.float_seconds()
+    shown = 6.0 + 32.0 * 0.5.pow(days_gone / half_life) + 0.2 * rng.float() - 0.1
+    value = Percent.from_float(shown, :half_even) else panic("it's small")
+    history.push(reading(at, MeterValue(value)))
+
+    days_left = 4.0 * half_life - days_gone
+    expect forecast_of(history) is :dry_on(date)
+      and (F64(time.days_between(time.date(at), date)) - days_left).abs() <= days_left / 10.0
+    at += 12h * rng.between(1, 2)
+  }
+}
+
 // The board is on a true curve. It's left alone for weeks at a time, and then read every day.
 test "a board hasn't stalled while three weeks' drying would show on the meter" (
   half_life: HalfLife,

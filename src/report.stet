@@ -94,7 +94,7 @@ pub fn of(reading: Reading, facts: Facts) -> Report {
   // No date is promised unless wood in the board's room settles under the limit.
   claim if result.verdict is :drying(_) { facts.room.settles_at < limit }
 
-  // Nor is one promised until the board has had two visits in that room.
+  // Nor is one promised until the board has had two visits in that room, five days or more apart.
   claim if result.verdict is :drying(_) and board.are_in_order(facts.history) {
     has_two_visits_in_room(facts)
   }

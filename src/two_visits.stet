@@ -1,11 +1,13 @@
-// Why a board gets no date until it has had two visits in its room.
+// Why a board gets no date until it has had two visits in its room, five days or more apart.
 part of report
 
+// The readings alone wouldn't show it, since a visit's time is that of its last one.
 spec fn has_two_visits_in_room(facts: Facts) -> Bool {
-  any first in facts.history {
+  (any first in facts.history {
     first.at >= (facts.board.moved_at else first.at)
-      and any second in facts.history { second.at - first.at >= 12h }
-  }
+      and any second in facts.history { second.at - first.at >= 24h * 5 }
+  })
+    and any it in facts.candidates { curve.span_five_days(visits_since_move(facts, it)) }
 }
 
 // With one visit, each candidate would have to be dry already, and the answer would be CONFIRM.

@@ -14,11 +14,12 @@
   the destination's air.
 - **How far apart must two readings be?** Taken to be 12 hours, so that pressing the button twice
   doesn't make a board ready.
-- **Should visits that are close together count for less?** Each pair of visits has the same say in
-  the curve, so a few daily ones outvote months of history. On simulated boards, with a meter that's
-  off by up to 0.2, weekly or monthly visits gave the time left to about a tenth. One old visit and
-  then five daily ones gave from 0.4 to 7 times the truth, or MEASURE-AGAIN. Weighting pairs by their
-  gap should help, but would give one bad reading more say. Real histories should decide it.
+- **Should the curve keep an older visit when its recent ones are all close together?** It uses those
+  of the last 60 days, and at least five, so months of drying can drop out of it during a run of daily
+  visits. Take 26.0 on November 1, and then 17.2, 17.3, 17.1, 17.2 and 17.1 daily from December 27,
+  which gets April 1. On January 1 the first visit is 61 days old, and one pair is left. Then 17.0
+  gets July 20, 17.1 gets February 2028, and 17.2 gets MEASURE-AGAIN. Always keeping the latest visit
+  of three weeks or more before should help.
 - **Should one odd reading be enough for STALLED?** It is, if it's the newest and hit a nail, or was
   too low three weeks before. A board that got wet again is also STALLED while it dries back to where
   it was. Going by the curve alone would avoid these, but would notice a real stall later.
@@ -46,6 +47,8 @@
    stall, since it shows faster drying. So 30 and then 19 gets an earlier date than 20 and then 19.
 7. A board is never removed, and every reading belongs to one. Its description is only replaced by a
    later one, and it counts as moved just when that names another room.
+8. No ready date is given until a board has had two visits in its room that are five days or more
+   apart.
 
 ## Other rules
 - A time more than 10 minutes ahead of the server's clock, or more than 366 days behind, is refused
@@ -65,8 +68,11 @@
 - The curve uses the visits since the board last changed rooms: those within 60 days of the newest,
   and at least the last five. A visit during which it was moved counts whole, in the new room.
   Readiness uses readings from any room.
-- A board has stalled if it's no drier than at its latest visit of three weeks or more before. A
-  stall as any candidate counts.
+- The curve's rate goes only by the pairs of those visits that are five days or more apart, and they
+  all have the same say. Exactly five days will do. A candidate that's still too wet and has no such
+  pair gets no date, so the answer is MEASURE-AGAIN, even if the board had a date before.
+- A board has stalled if it's no drier than at its latest visit of three weeks or more before, with or
+  without such a pair. A stall as any candidate counts.
 - A curve that needs over ten years gives no date. It's a stall if the pairs of visits that are three
   weeks or more apart are that flat too, among the curve's and that one. Otherwise it's MEASURE-AGAIN.
 - A reading below a species' corrections is scaled toward zero, and one above keeps the last row's

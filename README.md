@@ -57,7 +57,7 @@ that applies:
 | `DRIER-ROOM try=ROOM` | This room's air can't dry it enough. `try` is left out if no room's can. |
 | `CONFIRM` | It looks dry. Measure it again in 12 hours to 35 days. |
 | `STALLED` | The room should do, but the board is hardly drier than three weeks before, if at all. |
-| `MEASURE-AGAIN` | Its visits in this room don't give a drying curve yet. |
+| `MEASURE-AGAIN` | Its visits in this room don't give a drying curve yet. That takes two, five days or more apart. |
 | `DRYING ready=DATE` | It's likely to be dry enough on that date. Two dry visits then make it ready. |
 
 A visit is a reading and any in the 12 hours before it. Its time is that of its last reading.
@@ -103,8 +103,9 @@ panics, which gets no reply. A reading's time is whatever its meter said, so a m
   its last visit was too wet. One wet spot at that visit rules out both CONFIRM and READY.
 - Any other answer comes from the candidates' curves, which get just the visits since the board last
   changed rooms. No visit counts as drier than any of its readings, even one from before the move.
-- A board gets a date exactly when every candidate has one, which takes at least two visits in its
-  room. It has stalled if any candidate has. Each candidate's date or stall is only tested.
+- A board gets a date exactly when every candidate has one, and never until it has had two visits in
+  its room that are five days or more apart. It has stalled if any candidate has. Each candidate's
+  date or stall is only tested, as is that closer pairs of visits have no say in it.
 
 **The figures**
 - The ranges of moisture, width change and date include each candidate's own figure, and each end is
@@ -135,6 +136,8 @@ that time being right in the data that the server starts with, which isn't check
   settles, and the drying curve. They're tested against worked examples, and the curve against a
   plain version too. None of the figures has been tried on real wood.
 - That a board on a true curve isn't called stalled while three weeks' drying would show on the meter.
+- That four days of close visits, after five to eight weeks of drying on a true curve, leave the time
+  to go right to a tenth, with a meter that's off by up to 0.1.
 - That a higher newest reading never brings a candidate's date forward, or gives it one.
 - Reading the requests and the tables, and which `ERR` word a refusal gets.
 - In a reply's text, the board and time, the words STALLED and MEASURE-AGAIN, how the three ranges are

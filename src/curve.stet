@@ -16,6 +16,9 @@ const day = 24h
 const fit_period = day * 60
 const enough_visits = 5
 
+// Between visits that are closer than this, the difference could be the meter's own error.
+const min_pair_gap = day * 5
+
 // A board that has got no drier in this time has stalled, whatever the table says about its room.
 const stall_time = day * 21
 
@@ -37,7 +40,7 @@ pub fn forecast(visits: [Visit], room: Room, limit: Percent) -> Forecast {
   long_ago = visits.first_where(visit => last.end - visit.end >= stall_time)
   if long_ago is some(visit) and visit.wettest <= last.wettest { return :stalled }
 
-  rate = drying_rate(recent(visits), room, min_gap: visit_length) else return :too_early
+  rate = drying_rate(recent(visits), room, min_gap: min_pair_gap) else return :too_early
   to_lose = log_excess(last.wettest, room) - log_excess(limit, room)
   if to_lose > rate * max_days_to_dry {
     // A meter may show no change for days on a board that's drying well, so it takes visits that
@@ -51,9 +54,9 @@ pub fn forecast(visits: [Visit], room: Room, limit: Percent) -> Forecast {
   :dry_on(time.date(last.end + Duration.from_seconds(seconds)))
 }
 
-// It takes two visits to give a date for a board that's still too wet.
+// It takes two visits, five days or more apart, to give a date for a board that's still too wet.
 pub spec fn can_give_date(visits: [Visit], limit: Percent) -> Bool {
-  visits.size >= 2 or (visits.size == 1 and visits[0].wettest <= limit)
+  span_five_days(visits) or (visits.size >= 1 and visits[0].wettest <= limit)
 }
 
 pub spec fn span_five_days(visits: [Visit]) -> Bool {
@@ -111,6 +114,8 @@ fn back_to_long_ago(visits: [Visit]) -> [Visit] {
 // This is the median slope over all such pairs (the Theil-Sen fit). Old beams are full of
 // nails, and one pin on a nail would drag a least-squares line far off.
 fn drying_rate(visits: [Visit], room: Room, min_gap: Duration) -> F64? {
+  claim if result is not none and min_gap >= 24h * 5 { span_five_days(visits) }
+
   on_curve = visits.filter(visit => visit.wettest > room.settles_at)
   var rates = List<F64>()
   for index, later in on_curve {

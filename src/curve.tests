@@ -165,7 +165,23 @@ test "a higher newest reading never brings the date forward, or gives one where 
 }
 
 test "readings just 12 hours apart are two visits" {
-  expect forecast_of([reading(noon(0) - 12h, 38), reading(noon(0), 22)]) is :dry_on(_)
+  history = [reading(noon(0) - 12h, 38), reading(noon(0), 22)]
+  expect visits_in(history, plain())
+    == [Visit { end: noon(0), wettest: 22 }, Visit { end: noon(0) - 12h, wettest: 38 }]
+}
+
+test "a date takes two visits five days apart, each by its last reading" {
+  expect forecast_after([(0, 38), (5, 22)]) == dry_on_day(20)
+  expect forecast_after([(0, 38), (1, 34), (2, 30), (3, 27), (4, 24)]) == :too_early
+  expect forecast_of([reading(noon(0), 38), reading(noon(0) + 1s, 38), reading(noon(5), 22)])
+    == :too_early
+}
+
+test "five close visits give no date once the one before them is over 60 days old" {
+  close: List<(Int, MeterValue)> = [(56, 22.4), (57, 22.3), (58, 22.2), (59, 22.1), (60, 22)]
+  expect forecast_after([(0, 38)] + close) is :dry_on(_)
+  expect forecast_after([(-1, each(38, 22.1))] + close) == :too_early
+  expect forecast_after([(-1, 22)] + close) == :stalled
 }
 
 // An excess that halves in 1,216 days takes 3,648 to go from 16 to 2.
@@ -206,7 +222,7 @@ fn model_forecast(history: [Reading], wood: Species) -> Forecast {
 
       slope = ((wetter - 6.0) / (drier - 6.0)).log2() / (later - earlier).float_seconds()
       is_recent = j < 5 or earlier >= now - 24h * 60
-      if is_recent { halvings_a_second.push(slope) }
+      if is_recent and later - earlier >= 24h * 5 { halvings_a_second.push(slope) }
       if later - earlier >= 24h * 21 and (is_recent or earlier == long_ago[0].0) {
         over_weeks.push(slope)
       }
@@ -238,7 +254,20 @@ fn model_seconds_to_dry(moisture: F64, halvings_a_second: [F64]) -> Int? {
 // Generated lists seldom look like drying wood, so this draws a board that mostly gets drier, and
 // is read at gaps that add up to just the rules' periods.
 test "the forecast agrees with a plain version" (seed: u64) {
-  gaps = [1h, 6h, 12h, day, day * 7, day * 10, day * 20, day * 21, day * 30, day * 400]
+  gaps = [
+    1h,
+    6h,
+    12h,
+    day,
+    day * 4,
+    day * 5,
+    day * 7,
+    day * 10,
+    day * 20,
+    day * 21,
+    day * 30,
+    day * 400,
+  ]
   wood = Species { ..plain(), per_degree: 0.75 }
   var rng = random.new(seed), history = List<Reading>()
   var at = noon(0) + 17m, tenths = 100 + rng.below(600)

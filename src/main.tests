@@ -379,9 +379,11 @@ test "a few days without a change aren't a stall, if the board is much drier tha
   with_server(() => {
     expect describe(0, "ipe 200 flat dry-room") == "OK"
     _ = measure(0, "30")
-    for day_number in 60..63 { expect measure(day_number, "13").starts_with("DRYING ") }
+    for day_number in 60..64 { expect measure(day_number, "13").starts_with("DRYING ") }
 
-    expect measure(63, "13").starts_with("MEASURE-AGAIN ")
+    // The first visit has now left the curve, which has no pair on day 64, and is flat on day 65.
+    expect measure(64, "13").starts_with("MEASURE-AGAIN ")
+    expect measure(65, "13").starts_with("MEASURE-AGAIN ")
     expect measure(81, "13").starts_with("STALLED ")
   })
 }

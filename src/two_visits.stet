@@ -3,30 +3,53 @@ part of report
 
 // The readings alone wouldn't show it, since a visit's time is that of its last one.
 spec fn has_two_visits_in_room(facts: Facts) -> Bool {
-  (any first in facts.history {
-    first.at >= (facts.board.moved_at else first.at)
-      and any second in facts.history { second.at - first.at >= 24h * 5 }
-  })
+  has_readings_five_days_apart(facts)
     and any it in facts.candidates { curve.span_five_days(visits_since_move(facts, it)) }
 }
 
-// With one visit, each candidate would have to be dry already, and the answer would be CONFIRM.
+spec fn has_readings_five_days_apart(facts: Facts) -> Bool {
+  any first in facts.history {
+    first.at >= (facts.board.moved_at else first.at)
+      and any second in facts.history { second.at - first.at >= 24h * 5 }
+  }
+}
+
+// Without those visits, each candidate would have to be dry already, and the answer would be
+// CONFIRM.
 proof fn date_takes_two_visits(facts: Facts, limit: Percent) {
   require board.are_in_order(facts.history)
   require every it in facts.candidates { curve.can_give_date(visits_since_move(facts, it), limit) }
   claim has_two_visits_in_room(facts)
     or readiness.has_dry_last_visit(facts.history, facts.candidates, limit)
 
+  prove every it in facts.candidates {
+    if curve.span_five_days(visits_since_move(facts, it)) { has_readings_five_days_apart(facts) }
+  } by {
+    visits_end_at_readings(facts, it)
+  }
+
   if has_two_visits_in_room(facts) { return }
 
   prove every it in facts.candidates { is_dry_at_last_visit(facts.history, it, limit) } by {
-    lone_visit_is_dry(facts, it, limit)
+    last_visit_is_dry(facts, it, limit)
   }
 
   newest = facts.history[facts.history.size - 1]
   prove every reading in facts.history {
     reading.at <= newest.at
       and if newest.at - reading.at < 12h { readiness.reads_dry(reading, facts.candidates, limit) }
+  }
+}
+
+proof fn visits_end_at_readings(facts: Facts, species: Species) {
+  require board.are_in_order(facts.history)
+  claim if curve.span_five_days(visits_since_move(facts, species)) {
+    has_readings_five_days_apart(facts)
+  }
+
+  all = curve.visits_in(facts.history, species)
+  prove every visit in visits_since_move(facts, species) {
+    all.has(visit) and visit.end >= (facts.board.moved_at else visit.end)
   }
 }
 
@@ -38,10 +61,10 @@ spec fn is_dry_at_last_visit(history: [Reading], species: Species, limit: Percen
   }
 }
 
-proof fn lone_visit_is_dry(facts: Facts, species: Species, limit: Percent) {
+proof fn last_visit_is_dry(facts: Facts, species: Species, limit: Percent) {
   require board.are_in_order(facts.history)
   require curve.can_give_date(visits_since_move(facts, species), limit)
-  require not has_two_visits_in_room(facts)
+  require not curve.span_five_days(visits_since_move(facts, species))
   claim is_dry_at_last_visit(facts.history, species, limit)
 
   all = curve.visits_in(facts.history, species)
@@ -54,5 +77,5 @@ proof fn lone_visit_is_dry(facts: Facts, species: Species, limit: Percent) {
     all.has(visit) and visit.end >= (facts.board.moved_at else visit.end)
   }
 
-  prove here.size == 1
+  prove here[0] == all[0]
 }

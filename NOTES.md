@@ -1,32 +1,12 @@
 # Notes
 
 ## Open questions about the spec
-- **What tells a retransmission from a new reading?** The spec's four fields can't, since a board may
-  well read the same twice. So a meter also sends the time at which it took the reading, and a board
-  and a time identify one reading. That needs meters with clocks.
-- **How far should a meter's clock be trusted?** A reading may be up to 366 days late, so a slow clock
-  passes for a late reading. Two dry readings in one minute make a board READY if one meter is a day
-  slow, and a wet reading from a meter that's three days slow doesn't take that back. Refusing
-  readings that are over a few hours old would stop this, but also a meter that was out of reach.
-- **Where do a board's species, width and room come from?** A meter doesn't send them, so a board is
-  described once beforehand, and again if it moves to another room.
-- **How dry is dry enough?** Taken to be at most 2 points above the moisture at which wood settles in
-  the destination's air.
-- **How far apart must two readings be?** Taken to be 12 hours, so that pressing the button twice
-  doesn't make a board ready.
 - **Should the curve keep an older visit when its recent ones are all close together?** It uses those
   of the last 60 days, and at least five, so months of drying can drop out of it during a run of daily
   visits. Take 26.0 on November 1, and then 17.2, 17.3, 17.1, 17.2 and 17.1 daily from December 27,
   which gets April 1. On January 1 the first visit is 61 days old, and one pair is left. Then 17.0
   gets July 20, 17.1 gets February 2028, and 17.2 gets MEASURE-AGAIN. Always keeping the latest visit
   of three weeks or more before should help.
-- **Should one odd reading be enough for STALLED?** It is, if it's the newest and hit a nail, or was
-  too low three weeks before. A board that got wet again is also STALLED while it dries back to where
-  it was. Going by the curve alone would avoid these, but would notice a real stall later.
-- **No species tables came with the spec.** The server reads them from files. The samples only show
-  the format, and the studio has to replace them.
-- **Who may send?** The spec names no sign-in, so anyone who can reach the port may. Since nothing is
-  ever removed, a stranger can use up all 100,000 boards for good in a few seconds.
 
 ## Rules that must always hold
 1. A board is never READY unless it was dry at two visits that are from 12 hours to 35 days apart,
@@ -51,8 +31,10 @@
    apart.
 
 ## Other rules
+- A board and a time identify a reading, since a board may well read the same twice. So meters need
+  clocks.
 - A time more than 10 minutes ahead of the server's clock, or more than 366 days behind, is refused
-  as `wrong-clock`. Within that, meters' clocks are trusted.
+  as `wrong-clock`. Within that, meters' clocks are trusted, so a slow one passes for a late reading.
 - Ready dates are in UTC. A date is counted from the last visit, so for old readings it may be past.
 - The verdict is always for the board's whole history, even in the reply to a late or repeated
   reading. The moisture and the width change are for the reading that was sent.
@@ -73,6 +55,8 @@
   pair gets no date, so the answer is MEASURE-AGAIN, even if the board had a date before.
 - A board has stalled if it's no drier than at its latest visit of three weeks or more before, with or
   without such a pair. A stall as any candidate counts.
+- One odd reading is enough for STALLED, if it's the newest and too high, or was too low three weeks
+  before.
 - A curve that needs over ten years gives no date. It's a stall if the pairs of visits that are three
   weeks or more apart are that flat too, among the curve's and that one. Otherwise it's MEASURE-AGAIN.
 - A reading below a species' corrections is scaled toward zero, and one above keeps the last row's
@@ -82,5 +66,6 @@
 - A datagram that's too long, isn't UTF-8 or doesn't begin with BOARD or READ gets no reply. A number
   or a time that can't be read is `-` in the reply.
 - There's room for 100,000 boards and 1,000,000 readings, with 10,000 for one board. Nothing is ever
-  removed, so a board's number can't be used again.
+  removed, so a board's number can't be used again, and anyone who can reach the port can use up
+  that room for good.
 - A bad table stops the server from starting, with exit code 2.

@@ -72,6 +72,15 @@ changed nothing. The word is `bad-…` for a malformed field, `no-such-…` for 
 `wrong-clock`, `conflict` if something else was sent with that time, `superseded` if the board has a
 later description, or `full`.
 
+## Getting a good date
+- A first date needs two visits in the board's room that are five days or more apart. Between closer
+  ones, the difference could be the meter's own error.
+- Weekly visits serve best. A run of daily ones after a long gap can take a date away, or move it far.
+- A date is an estimate, and early on it may be months off. Only READY says that a board is dry.
+- A pin on a nail reads too wet, and can give STALLED. Measure another spot 12 hours or more later,
+  since a visit counts by its wettest reading.
+- A board that got wet again can also give STALLED, while it dries back to where it was.
+
 ## The tables
 They're read at startup. Names are made of a-z, 0-9 and hyphens.
 - **species.csv** has each species' fiber saturation point, its radial and tangential shrinkage from

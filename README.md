@@ -88,6 +88,28 @@ They're read at startup. Names are made of a-z, 0-9 and hyphens.
 - **corrections.csv** has each species' true moisture for some readings at 20 °C.
 - **rooms.csv** and **destinations.csv** have each place's usual temperature and relative humidity.
 
+## Backing up
+All boards and readings are in the folder that `--data` names, which is `data` here. The tables
+aren't, so keep a copy of those too.
+
+**Stop the server before you back up or restore,** by Ctrl-C or SIGTERM, and wait until it has exited.
+A copy that's made while it runs may lack readings, and still open. Start it again as usual afterward.
+
+To back up, run this in the folder that holds `data`, and then copy the file to another machine:
+
+    backup=backup-$(date +%F-%H%M%S).tar.gz
+    tar -czf "$backup" data
+
+To restore, set `backup` to such a file's name, and run this in the same folder. It changes nothing if
+the file is damaged, and otherwise keeps the present data as `data-before-…`:
+
+    gzip -t "$backup" &&
+      mkdir -p data && mv data "data-before-$(date +%F-%H%M%S)" &&
+      tar -xzf "$backup"
+
+Whatever was sent after the backup is then missing, so a board that has read wet since could pass for
+dry. Send those requests again. The server can't see these backups, and logs that it knows of none.
+
 ## What's proved
 The proofs begin at a request that has been parsed and tables that have been loaded, and end at the
 text of the answer. They take the store to work as documented, and say nothing of a request that
@@ -153,3 +175,4 @@ that time being right in the data that the server starts with, which isn't check
   written, and that there's no `try` when no room would do. Sending it to the meter that asked.
 - That a refused request's changes are discarded, that an answered reading survives a crash or a
   power failure, and that requests which arrive at the same moment take effect one at a time.
+- The commands for backing up and restoring, which a test takes from this page.

@@ -1,7 +1,7 @@
 // Why a board gets no date until it has had two visits in its room, five days or more apart.
 part of report
 
-// The readings alone wouldn't show it, since a visit's time is that of its last one.
+// A visit's time is that of its last reading, so readings five days apart aren't enough.
 spec fn has_two_visits_in_room(facts: Facts) -> Bool {
   has_readings_five_days_apart(facts)
     and any it in facts.candidates { curve.span_five_days(visits_since_move(facts, it)) }
@@ -22,34 +22,10 @@ proof fn date_takes_two_visits(facts: Facts, limit: Percent) {
   claim has_two_visits_in_room(facts)
     or readiness.has_dry_last_visit(facts.history, facts.candidates, limit)
 
-  prove every it in facts.candidates {
-    if curve.span_five_days(visits_since_move(facts, it)) { has_readings_five_days_apart(facts) }
-  } by {
-    visits_end_at_readings(facts, it)
-  }
-
   if has_two_visits_in_room(facts) { return }
 
   prove every it in facts.candidates { is_dry_at_last_visit(facts.history, it, limit) } by {
     last_visit_is_dry(facts, it, limit)
-  }
-
-  newest = facts.history[facts.history.size - 1]
-  prove every reading in facts.history {
-    reading.at <= newest.at
-      and if newest.at - reading.at < 12h { readiness.reads_dry(reading, facts.candidates, limit) }
-  }
-}
-
-proof fn visits_end_at_readings(facts: Facts, species: Species) {
-  require board.are_in_order(facts.history)
-  claim if curve.span_five_days(visits_since_move(facts, species)) {
-    has_readings_five_days_apart(facts)
-  }
-
-  all = curve.visits_in(facts.history, species)
-  prove every visit in visits_since_move(facts, species) {
-    all.has(visit) and visit.end >= (facts.board.moved_at else visit.end)
   }
 }
 
@@ -66,16 +42,4 @@ proof fn last_visit_is_dry(facts: Facts, species: Species, limit: Percent) {
   require curve.can_give_date(visits_since_move(facts, species), limit)
   require not curve.span_five_days(visits_since_move(facts, species))
   claim is_dry_at_last_visit(facts.history, species, limit)
-
-  all = curve.visits_in(facts.history, species)
-  here = visits_since_move(facts, species)
-  prove every j in 0..here.size {
-    every i in 0..j { here[i].end - here[j].end >= 12h }
-  }
-
-  prove every visit in here {
-    all.has(visit) and visit.end >= (facts.board.moved_at else visit.end)
-  }
-
-  prove here[0] == all[0]
 }

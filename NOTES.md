@@ -1,12 +1,7 @@
 # Notes
 
 ## Open questions about the spec
-- **Should the curve keep an older visit when its recent ones are all close together?** It uses those
-  of the last 60 days, and at least five, so months of drying can drop out of it during a run of daily
-  visits. Take 26.0 on November 1, and then 17.2, 17.3, 17.1, 17.2 and 17.1 daily from December 27,
-  which gets April 1. On January 1 the first visit is 61 days old, and one pair is left. Then 17.0
-  gets July 20, 17.1 gets February 2028, and 17.2 gets MEASURE-AGAIN. Always keeping the latest visit
-  of three weeks or more before should help.
+None.
 
 ## Rules that must always hold
 1. A board is never READY unless it was dry at two visits that are from 12 hours to 35 days apart,
@@ -29,19 +24,32 @@
    later one, and it counts as moved just when that names another room.
 8. No ready date is given until a board has had two visits in its room that are five days or more
    apart.
+9. No question (STATUS, CHECK or STOCK) calls a board READY that READ wouldn't, or whose newest
+   reading is over 35 days old by the server's clock.
+10. A piece is READY exactly when it has boards and STATUS calls each of them READY.
+11. A board is never in two pieces, even when requests arrive together.
+12. A piece that got OK is never lost, and is only replaced by a later one. Its boards have all been
+    described.
+13. A question or a refused request changes nothing.
 
 ## Other rules
 - A board and a time identify a reading, since a board may well read the same twice. So meters need
   clocks.
 - A time more than 10 minutes ahead of the server's clock, or more than 366 days behind, is refused
   as `wrong-clock`. Within that, meters' clocks are trusted, so a slow one passes for a late reading.
-- Ready dates are in UTC. A date is counted from the last visit, so for old readings it may be past.
+- Ready dates are in UTC. A date is counted from the last visit, so READ may give one that's past.
+  STATUS only keeps a range while its last date isn't, so its first may be.
 - The verdict is always for the board's whole history, even in the reply to a late or repeated
   reading. The moisture and the width change are for the reading that was sent.
 - A visit counts by its wettest reading. One wet reading makes a ready board need two more dry visits.
 - If a board's last two visits are dry but over 35 days apart, it's answered as one with a single dry
   visit, even if it was READY before. Exactly 35 days will do. Only the readings' times decide this,
   and not the server's clock or a move.
+- For DUE, a reading that's exactly 7 or 35 days old isn't over that age, and a move at the very time
+  of a reading isn't after it. A move counts even if the board has come back, unless it was refused
+  as `superseded`.
+- DRIER-ROOM, STALLED and MEASURE-AGAIN never become DUE. STATUS also answers for a reading that's
+  over 366 days old, which could no longer be sent again.
 - A board that's drier than its destination is ready too, and its width change is positive.
 - A board that's ready is called ready even in a damp room. One with just one dry visit there is told
   that it needs a drier room, since it would take up moisture again.
@@ -62,10 +70,17 @@
 - A reading below a species' corrections is scaled toward zero, and one above keeps the last row's
   offset.
 - New tables and a corrected species also apply to earlier readings. If a board's room or one of its
-  candidates has left the tables, its readings are refused until it's described again.
-- A datagram that's too long, isn't UTF-8 or doesn't begin with BOARD or READ gets no reply. A number
-  or a time that can't be read is `-` in the reply.
-- There's room for 100,000 boards and 1,000,000 readings, with 10,000 for one board. Nothing is ever
-  removed, so a board's number can't be used again, and anyone who can reach the port can use up
-  that room for good.
+  candidates has left the tables, READ, STATUS and CHECK are refused until it's described again, even
+  if it has no readings, and STOCK leaves it out. It can still be put in a piece.
+- CHECK is refused as the first of its boards' STATUS is, lowest number first. So that's also how it
+  goes if the piece's destination has left the tables, but a piece without boards is still EMPTY.
+- After its fields, PIECE is refused for the first of these: `wrong-clock`, `no-such-destination`,
+  `no-such-board`, `conflict` or `superseded`, `taken`, `full`. Its boards are compared as numbers, so
+  `3,03` is `bad-boards`.
+- STOCK's number needn't be a board's. Its destination has to be known, even if there are no boards.
+- A datagram that's too long, isn't UTF-8 or doesn't begin with one of the six requests' words gets no
+  reply. A number or a time that can't be read is `-` in the reply.
+- There's room for 100,000 boards, 100,000 pieces and 1,000,000 readings, with 10,000 for one board.
+  Nothing is ever removed, so a board's number can't be used again, a piece without boards still
+  counts, and anyone who can reach the port can use up that room for good.
 - A bad table stops the server from starting, with exit code 2.

@@ -75,7 +75,10 @@ later description, or `full`.
 ## Getting a good date
 - A first date needs two visits in the board's room that are five days or more apart. Between closer
   ones, the difference could be the meter's own error.
-- Weekly visits serve best. A run of daily ones after a long gap can take a date away, or move it far.
+- Weekly visits serve best. The curve only uses those within 60 days of the newest, and at least the
+  last five. So a run of daily ones after a long gap can push months of drying out of it, and take a
+  date away or move it far. Take 26.0 on November 1, and about 17.2 daily from December 27. The date
+  is April 1 until the first visit is 61 days old. Then 17.0 gets July 20, and 17.2 MEASURE-AGAIN.
 - A date is an estimate, and early on it may be months off. Only READY says that a board is dry.
 - A pin on a nail reads too wet, and can give STALLED. Measure another spot 12 hours or more later,
   since a visit counts by its wettest reading.

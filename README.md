@@ -31,13 +31,14 @@ On 2027-01-09, the answers were:
 ## The protocol
 A request is one datagram of up to 1,200 bytes. Send it again, unchanged, until it's answered.
 
-    BOARD number time species width cut room
-    READ  number time reading temperature destination
+    BOARD  number time species width cut room
+    READ   number time reading temperature destination
+    STATUS number time destination
 
 | Field | Is |
 |-|-|
 | number | the board's, up to 999999999 |
-| time | when it was described or measured, as in `2027-01-09T07:30:00-03:00` |
+| time | when it was described, measured or asked, as in `2027-01-09T07:30:00-03:00` |
 | species | a name, or if it's unknown, up to 16 candidates with commas between |
 | width | 1 to 5000 mm |
 | cut | `flat`, `quarter`, or `mixed` for a range that covers both |
@@ -45,8 +46,8 @@ A request is one datagram of up to 1,200 bytes. Send it again, unchanged, until 
 | temperature | the wood's, -10 to 70 °C |
 
 Measurements may have one decimal place. Send BOARD before a board's first reading, and again with a
-later time to move it or to correct it. To ask about another destination, send the same reading with
-that destination. It still counts once.
+later time to move it or to correct it. A reading that's sent again counts once, even with another
+destination.
 
 A reply repeats the number and the time. BOARD is answered by `OK`, and READ by the first of these
 that applies:
@@ -71,6 +72,19 @@ destination; and `readings`, how many the board has had. Where candidates differ
 changed nothing. The word is `bad-…` for a malformed field, `no-such-…` for an unknown board or name,
 `wrong-clock`, `conflict` if something else was sent with that time, `superseded` if the board has a
 later description, or `full`.
+
+## Asking without measuring
+A question changes nothing. It goes by all that's saved, and measures ages by the server's clock.
+
+**STATUS** gets what the board's newest reading would get if it were sent again for that destination,
+and then `measured=DATE`, that reading's date in UTC. But wood doesn't stay as it was measured, so
+`DUE`, which means that it's time to measure again, replaces:
+- READY, CONFIRM or DRYING, when that reading is over 35 days old.
+- READY or CONFIRM, when it's over 7 days old, and the board has changed rooms since or is in a room
+  that can't dry it for that destination.
+- DRYING, when its last date is before today.
+
+DUE has no `ready=`. A board with no readings gets just `DUE readings=0`.
 
 ## Getting a good date
 - A first date needs two visits in the board's room that are five days or more apart. Between closer

@@ -1,5 +1,5 @@
 // Carries out a request on a draft of the State, which is discarded if the request is refused.
-import ./protocol { Request }
+import ./protocol { Change }
 import ./refusal { Refusal }
 import ./report { Facts }
 import ./state { State }
@@ -10,16 +10,16 @@ const max_time_ahead = 10m
 const max_time_behind = 24h * 366
 
 // Returns the answer, which is sent once the changes are on disk.
-pub fn run(edit state: State, tables: Tables, request: Request, now: Moment) -> Text fails Refusal {
+pub fn run(edit state: State, tables: Tables, change: Change, now: Moment) -> Text fails Refusal {
   // Every request that's in order is accepted, and no other.
-  claim if request is :describe(number, description) {
+  claim if change is :describe(number, description) {
     succeeds
       == (is_timely(description.at, now)
         and tables.knows(description)
         and (old state).may_describe(number, description))
   }
 
-  claim if request is :measure(number, reading, destination) {
+  claim if change is :measure(number, reading, destination) {
     succeeds
       == (is_timely(reading.at, now)
         and (old state).boards.row(number) is some(board)
@@ -29,20 +29,20 @@ pub fn run(edit state: State, tables: Tables, request: Request, now: Moment) -> 
   }
 
   // What was sent is saved as it was sent, and nothing else changes.
-  claim if succeeds and request is :describe(number, description) {
+  claim if succeeds and change is :describe(number, description) {
     state.boards.row(number)?.description == description
       and state.boards.differs_only_at(old state.boards, number)
       and identical(state.readings, old state.readings)
   }
 
-  claim if succeeds and request is :measure(number, reading, _) {
+  claim if succeeds and change is :measure(number, reading, _) {
     state.readings.row((number, reading.at)) == reading
       and state.readings.differs_only_at(old state.readings, (number, reading.at))
       and identical(state.boards, old state.boards)
   }
 
   // A reading is answered from the facts about its board, once it's one of them.
-  claim if succeeds and request is :measure(number, reading, destination) {
+  claim if succeeds and change is :measure(number, reading, destination) {
     gather(state, tables, number, destination) returns facts
       and result == protocol.report_text(report.of(reading, facts))
       and if (old state).is_valid() {
@@ -50,7 +50,7 @@ pub fn run(edit state: State, tables: Tables, request: Request, now: Moment) -> 
       }
   }
 
-  match request {
+  match change {
     :describe(number, description) => {
       check_clock(description.at, now)
       _ = tables.species_of(description.candidates)
@@ -67,7 +67,7 @@ pub fn run(edit state: State, tables: Tables, request: Request, now: Moment) -> 
   }
 }
 
-fn gather(state: State, tables: Tables, number: BoardNumber, destination_name: Name) -> Facts
+pub fn gather(state: State, tables: Tables, number: BoardNumber, destination_name: Name) -> Facts
     fails Refusal {
   // The board is the one that was asked about, with its whole history.
   claim if succeeds { state.boards.row(number) == result.board }
@@ -109,8 +109,8 @@ fn gather(state: State, tables: Tables, number: BoardNumber, destination_name: N
 
 // A time in the future would stay a board's newest, and one from a clock that was reset would pass
 // for a much earlier visit.
-fn check_clock(at: Moment, now: Moment) fails Refusal {
+pub fn check_clock(at: Moment, now: Moment) fails Refusal {
   if at > now + max_time_ahead or at < now - max_time_behind { fail :wrong_clock }
 }
 
-spec fn is_timely(at: Moment, now: Moment) -> Bool { at - now <= 10m and now - at <= 24h * 366 }
+pub spec fn is_timely(at: Moment, now: Moment) -> Bool { at - now <= 10m and now - at <= 24h * 366 }

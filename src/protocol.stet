@@ -4,22 +4,35 @@ import ./board { Candidates, Cut, Description, Reading }
 import ./refusal { Refusal }
 import ./report { Report }
 import ./span { Span }
+import ./status { Status }
 import ./units { BoardNumber, Celsius, Degrees, MeterValue, Millimeters, Name, Percent, Width }
 
 pub const max_request_size = 1_200
 
-pub type Request =
+pub type Request = change(Change) | question(Question)
+
+pub type Change =
   | describe(BoardNumber, Description)
   | measure(BoardNumber, Reading, destination: Name)
+
+pub type Question = status(BoardNumber, at: Moment, destination: Name)
 
 // Returns a request's words, or none for any other datagram. Those get no reply, since two servers
 // that answered each other's errors would never stop.
 pub fn request_words(datagram: [u8]) -> List<Str>? {
   words = (try datagram.utf8()).words().list()
-  if words is ["BOARD" | "READ", ..] { words } else { none }
+  if words is ["BOARD" | "READ" | "STATUS", ..] { words } else { none }
 }
 
 pub fn parse(words: [Str]) -> Request fails Refusal {
+  match words {
+    ["STATUS", number, at, destination] =>
+      :question(:status(board_number(number), moment(at), name(destination)))
+    else => :change(parse_change(words))
+  }
+}
+
+fn parse_change(words: [Str]) -> Change fails Refusal {
   match words {
     ["BOARD", number, at, species, width, cut, room] => :describe(
       board_number(number),
@@ -74,6 +87,7 @@ pub fn report_text(report: Report) -> Text {
   claim result.starts_with("READY ") == (report.verdict is :ready)
   claim result.starts_with("CONFIRM ") == (report.verdict is :needs_confirming)
   claim result.starts_with("DRYING ") == (report.verdict is :drying(_))
+  claim result.starts_with("DUE ") == (report.verdict is :due)
   claim result.starts_with("DRIER-ROOM ") == (report.verdict is :needs_drier_room(_))
   claim if report.verdict is :needs_drier_room(some(room)) {
     result.starts_with("DRIER-ROOM try={room} ")
@@ -90,11 +104,22 @@ pub fn report_text(report: Report) -> Text {
     :drying(dates) => "DRYING ready={span_text(dates)}"
     :stalled => "STALLED"
     :needs_readings => "MEASURE-AGAIN"
+    :due => "DUE"
   }
 
   moisture = span_text(report.moisture)
   width_change = span_text(report.width_change)
   "{verdict} limit={report.limit} moisture={moisture} width-change={width_change} readings={report.readings}"
+}
+
+pub fn status_text(status: Status) -> Text {
+  claim result.starts_with("READY ") == (status.verdict() is :ready)
+  claim result.starts_with("DUE ") == (status.verdict() is :due)
+
+  match status {
+    :unmeasured => "DUE readings=0"
+    :measured(report, date) => "{report_text(report)} measured={date}"
+  }
 }
 
 fn span_text<T: Shown + Equal>(span: Span<T>) -> Text {

@@ -2,13 +2,13 @@ fn parse_line(line: Str) -> Request { parse(line.words().list()) }
 
 test "a description is read field by field" {
   expect parse_line("BOARD 17 1970-01-01T00:00:00-03:00 ipe,jatoba 240.5 quarter shed")
-    == :describe(17, Description {
+    == :change(:describe(17, Description {
       at: Moment.epoch() + 3h,
       candidates: ["ipe", "jatoba"],
       width: 240.5,
       cut: :quarter,
       room: "shed",
-    })
+    }))
 }
 
 test "a bad description is refused with the field that's at fault" {
@@ -23,8 +23,9 @@ test "a bad description is refused with the field that's at fault" {
 }
 
 test "a reading is read field by field" {
-  expect parse_line("READ 17 1970-01-01T00:00:01Z 18.5 -2 madrid")
-    == :measure(17, Reading { at: Moment.epoch() + 1s, value: 18.5, temperature: -2 }, "madrid")
+  expect parse_line("READ 17 1970-01-01T00:00:01Z 18.5 -2 madrid") == :change(
+    :measure(17, Reading { at: Moment.epoch() + 1s, value: 18.5, temperature: -2 }, "madrid")
+  )
 }
 
 test "a bad reading is refused with the field that's at fault" {
@@ -35,6 +36,14 @@ test "a bad reading is refused with the field that's at fault" {
   ) fails :bad_reading
   expect parse_line("{head} 18 {each("-10.1", "77", "warm")} madrid") fails :bad_temperature
   expect parse_line("{head} 18 25 Madrid") fails :bad_name
+}
+
+test "a bad question is refused with the field that's at fault" {
+  at = "2027-01-09T10:00:00Z"
+  expect parse_line("STATUS 17 {at} {each("", "madrid santos")}") fails :bad_fields
+  expect parse_line("STATUS {each("-1", "1000000000")} {at} madrid") fails :bad_board
+  expect parse_line("STATUS 17 today madrid") fails :bad_time
+  expect parse_line("STATUS 17 {at} Madrid") fails :bad_name
 }
 
 test "a reply is never taken for a request" (words: List<Text>) {

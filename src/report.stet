@@ -28,6 +28,7 @@ pub type Verdict =
   | drying(ready_on: Span<time.Date>)
   | stalled
   | needs_readings
+  | due  // It has to be measured before anything can be said. Only a question gets this.
 
 pub data Report {
   verdict: Verdict,

@@ -5,6 +5,7 @@ import tasks
 import server/rules
 import ./commands
 import ./protocol
+import ./questions
 import ./refusal { Refusal }
 import ./state { database }
 import ./tables { Tables }
@@ -50,9 +51,11 @@ fn handle(socket: net.Socket, tables: Tables, datagram: Datagram) {
 }
 
 fn carry_out(tables: Tables, words: [Str]) -> Text {
-  request = protocol.parse(words)
-  database.change(
-    rules.no_caller(),
-    (state, tx) => commands.run(edit state, tables, request, tx.now),
-  )
+  match protocol.parse(words) {
+    :change(change) => database.change(
+      rules.no_caller(),
+      (state, tx) => commands.run(edit state, tables, change, tx.now),
+    )
+    :question(question) => questions.answer(database.state(), tables, question, Clock.now())
+  }
 }

@@ -33,24 +33,30 @@ A request is one datagram of up to 1,200 bytes. Send it again, unchanged, until 
 
     BOARD  number time species width cut room
     READ   number time reading temperature destination
+    PIECE  number time destination boards
     STATUS number time destination
 
 | Field | Is |
 |-|-|
-| number | the board's, up to 999999999 |
+| number | the board's or the piece's, up to 999999999 |
 | time | when it was described, measured or asked, as in `2027-01-09T07:30:00-03:00` |
 | species | a name, or if it's unknown, up to 16 candidates with commas between |
 | width | 1 to 5000 mm |
 | cut | `flat`, `quarter`, or `mixed` for a range that covers both |
 | reading | what the meter shows, 4 to 100 |
 | temperature | the wood's, -10 to 70 °C |
+| boards | 1 to 32 different board numbers with commas between, in any order, or `-` for none |
 
 Measurements may have one decimal place. Send BOARD before a board's first reading, and again with a
 later time to move it or to correct it. A reading that's sent again counts once, even with another
 destination.
 
-A reply repeats the number and the time. BOARD is answered by `OK`, and READ by the first of these
-that applies:
+PIECE promises boards to a piece of furniture. Pieces have their own numbers. Each board has to be
+described already, and can only be in one piece. A PIECE with a later time replaces the piece whole,
+and frees the boards that it leaves out.
+
+A reply repeats the number and the time, and nothing else of its request, so don't wait for two that
+share both. BOARD and PIECE are answered by `OK`, and READ by the first of these that applies:
 
 | Answer | Means |
 |-|-|
@@ -70,8 +76,8 @@ destination; and `readings`, how many the board has had. Where candidates differ
 
 `RETRY` means that saving failed, so send the request again. `ERR word` means that it was refused and
 changed nothing. The word is `bad-…` for a malformed field, `no-such-…` for an unknown board or name,
-`wrong-clock`, `conflict` if something else was sent with that time, `superseded` if the board has a
-later description, or `full`.
+`wrong-clock`, `conflict` if something else was sent with that time, `superseded` if a later BOARD or
+PIECE was, `taken` if a board is in another piece, or `full`.
 
 ## Asking without measuring
 A question changes nothing. It goes by all that's saved, and measures ages by the server's clock.
@@ -106,8 +112,8 @@ They're read at startup. Names are made of a-z, 0-9 and hyphens.
 - **rooms.csv** and **destinations.csv** have each place's usual temperature and relative humidity.
 
 ## Backing up
-All boards and readings are in the folder that `--data` names, which is `data` here. The tables
-aren't, so keep a copy of those too.
+All boards, readings and pieces are in the folder that `--data` names, which is `data` here. The
+tables aren't, so keep a copy of those too.
 
 **Stop the server before you back up or restore,** by Ctrl-C or SIGTERM, and wait until it has exited.
 A copy that's made while it runs may lack readings, and still open. Start it again as usual afterward.

@@ -28,17 +28,33 @@ pub fn run(edit state: State, tables: Tables, change: Change, now: Moment) -> Te
         and (old state).may_record(number, reading))
   }
 
+  claim if change is :plan(number, piece) {
+    succeeds
+      == (is_timely(piece.at, now)
+        and tables.destinations.has(piece.destination)
+        and (old state).may_plan(number, piece))
+  }
+
   // What was sent is saved as it was sent, and nothing else changes.
   claim if succeeds and change is :describe(number, description) {
     state.boards.row(number)?.description == description
       and state.boards.differs_only_at(old state.boards, number)
       and identical(state.readings, old state.readings)
+      and identical(state.pieces, old state.pieces)
   }
 
   claim if succeeds and change is :measure(number, reading, _) {
     state.readings.row((number, reading.at)) == reading
       and state.readings.differs_only_at(old state.readings, (number, reading.at))
       and identical(state.boards, old state.boards)
+      and identical(state.pieces, old state.pieces)
+  }
+
+  claim if succeeds and change is :plan(number, piece) {
+    state.pieces.row(number) == piece
+      and state.pieces.differs_only_at(old state.pieces, number)
+      and identical(state.boards, old state.boards)
+      and identical(state.readings, old state.readings)
   }
 
   // A reading is answered from the facts about its board, once it's one of them.
@@ -63,6 +79,12 @@ pub fn run(edit state: State, tables: Tables, change: Change, now: Moment) -> Te
       _ = state.board(number)
       state.record(number, reading)
       protocol.report_text(report.of(reading, gather(state, tables, number, destination)))
+    }
+    :plan(number, piece) => {
+      check_clock(piece.at, now)
+      _ = tables.destination(piece.destination)
+      state.plan(number, piece)
+      "OK"
     }
   }
 }

@@ -725,3 +725,53 @@ test "a question is answered from what's saved, even while nothing can be" {
     expect status(1) == "READY {dry_figures} measured=2027-01-05"
   })
 }
+
+// Sends a piece for Brasília, whose time is that many minutes into the last hour.
+fn plan(number: Int, minute: Int, boards: Str, meter: Str = "meter") -> Text {
+  request("PIECE", number, today() - 1h + 1m * minute, "brasilia {boards}", meter)
+}
+
+test "a piece's time has to be in range, and its destination in the tables" {
+  with_samples(() => {
+    expect request("PIECE", 1, today() + each(11m, day * -367), "brasilia -") == "ERR wrong-clock"
+    expect request("PIECE", 1, today(), "atlantis -") == "ERR no-such-destination"
+    expect plan(1, 0, "-") == "OK"
+  })
+}
+
+test "of pieces that arrive together and want one board, just one gets any of its boards" {
+  with_samples(() => {
+    for number in [0, 1, 2, 9] { add_board(number, []) }
+    for i in 0..3 { udp_connect_to("meter-{i}", server_port) }
+
+    replies = simulate(only: [], () => tasks.map_index(3, i => plan(i, 0, "{i},9", "meter-{i}")))
+    expect replies.sorted() == ["ERR taken", "ERR taken", "OK"]
+    for i, reply in replies {
+      expect plan(10 + i, 0, "{i}") == if reply == "OK" { "ERR taken" } else { "OK" }
+    }
+  })
+}
+
+test "whatever fails, a piece that got OK keeps its boards, and one can be sent again" {
+  with_samples(() => {
+    add_board(1, [])
+    reply = simulate(() => send("PIECE 1 {today() - 1h} brasilia 1"))
+
+    udp_connect_to("other", server_port)
+    if not reply.ends_with(" OK\n") { expect plan(1, 0, "1", "other") == "OK" }
+
+    power_loss()
+    start([])
+    expect plan(2, 1, "1", "other") == "ERR taken"
+  })
+}
+
+test "a board in a piece is described and read as any other" {
+  with_samples(() => {
+    add_board(1, [("2027-01-04", "9.0")])
+    expect plan(1, 0, "1") == "OK"
+    move_board(1, today(), "shed")
+    expect request("READ", 1, today(), "9.0 20 brasilia") == "READY {dry_figures}"
+    expect plan(2, 0, "1") == "ERR taken"
+  })
+}

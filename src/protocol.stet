@@ -1,11 +1,14 @@
 // Requests and replies as text. Each is one datagram, and README.md lists their fields.
 import time
 import ./board { Candidates, Cut, Description, Reading }
+import ./piece { Boards, Piece }
 import ./refusal { Refusal }
 import ./report { Report }
 import ./span { Span }
 import ./status { Status }
-import ./units { BoardNumber, Celsius, Degrees, MeterValue, Millimeters, Name, Percent, Width }
+import ./units {
+  BoardNumber, Celsius, Degrees, MeterValue, Millimeters, Name, Percent, PieceNumber, Width,
+}
 
 pub const max_request_size = 1_200
 
@@ -14,6 +17,7 @@ pub type Request = change(Change) | question(Question)
 pub type Change =
   | describe(BoardNumber, Description)
   | measure(BoardNumber, Reading, destination: Name)
+  | plan(PieceNumber, Piece)
 
 pub type Question = status(BoardNumber, at: Moment, destination: Name)
 
@@ -21,7 +25,7 @@ pub type Question = status(BoardNumber, at: Moment, destination: Name)
 // that answered each other's errors would never stop.
 pub fn request_words(datagram: [u8]) -> List<Str>? {
   words = (try datagram.utf8()).words().list()
-  if words is ["BOARD" | "READ" | "STATUS", ..] { words } else { none }
+  if words is ["BOARD" | "READ" | "PIECE" | "STATUS", ..] { words } else { none }
 }
 
 pub fn parse(words: [Str]) -> Request fails Refusal {
@@ -54,12 +58,27 @@ fn parse_change(words: [Str]) -> Change fails Refusal {
       },
       name(destination),
     )
+    ["PIECE", number, at, destination, list] => :plan(piece_number(number), Piece {
+      at: moment(at),
+      destination: name(destination),
+      boards: boards(list),
+    })
     else => fail :bad_fields
   }
 }
 
 fn board_number(word: Str) -> BoardNumber fails Refusal {
   BoardNumber.of(word.parse_digits(10) else fail :bad_board) else fail :bad_board
+}
+
+fn piece_number(word: Str) -> PieceNumber fails Refusal {
+  PieceNumber.of(word.parse_digits(10) else fail :bad_piece) else fail :bad_piece
+}
+
+fn boards(word: Str) -> Boards fails Refusal {
+  if word == "-" { return [] }
+  numbers = word.split(',').list().map(part => board_number(part)) catch _ { fail :bad_boards }
+  Boards.of(numbers.sorted()) else fail :bad_boards
 }
 
 fn moment(word: Str) -> Moment fails Refusal { time.parse(word) else fail :bad_time }
@@ -74,7 +93,7 @@ fn number_in<D: Decimal>(word: Str, refusal: Refusal) -> D fails Refusal {
   D.read(word) else fail refusal
 }
 
-// A reply begins with its request's board and time as they were written, so that a meter can tell
+// A reply begins with its request's number and time as they were written, so that a meter can tell
 // it from a late reply to an earlier request. One that's missing or malformed is shown as "-".
 pub fn reply(words: [Str], answer: Str) -> Text {
   number = if words.get(1) is some(word) and word.parse_digits(10) is not none { word } else { "-" }

@@ -38,6 +38,33 @@ test "a bad reading is refused with the field that's at fault" {
   expect parse_line("{head} 18 25 Madrid") fails :bad_name
 }
 
+test "a piece's boards are read in any order, and it may have up to 32 or none" {
+  most = List.filled_by(32, n => BoardNumber(n))
+  (list, expected) = each<(Text, List<BoardNumber>)>(
+    ("10,9,999999999", [9, 10, 999_999_999]),
+    ("-", []),
+    (most.reversed().map(n => "{n}").join(","), most),
+  )
+  expect parse_line("PIECE 5 1970-01-01T00:00:00Z madrid {list}") == :change(:plan(5, Piece {
+    at: Moment.epoch(),
+    destination: "madrid",
+    boards: Boards(expected),
+  }))
+}
+
+test "a bad piece is refused with the field that's at fault" {
+  at = "2027-01-09T10:00:00Z"
+  expect parse_line("PIECE 5 {at} madrid {each("", "1, 2")}") fails :bad_fields
+  expect parse_line("PIECE {each("x", "1000000000")} {at} madrid 1") fails :bad_piece
+  expect parse_line("PIECE 5 today madrid 1") fails :bad_time
+  expect parse_line("PIECE 5 {at} Madrid 1") fails :bad_name
+
+  too_many = List.filled_by(33, n => "{n}").join(",")
+  for list in ["3,1,3", "3,03", "1,", ",1", "1,,2", "-,1", "-1", "+1", "1000000000", too_many[..]] {
+    expect parse_line("PIECE 5 {at} madrid {list}") fails :bad_boards
+  }
+}
+
 test "a bad question is refused with the field that's at fault" {
   at = "2027-01-09T10:00:00Z"
   expect parse_line("STATUS 17 {at} {each("", "madrid santos")}") fails :bad_fields

@@ -2,6 +2,8 @@
 pub table Refusal     | word: Str {
   bad_fields          | "bad-fields"
   bad_board           | "bad-board"
+  bad_piece           | "bad-piece"
+  bad_boards          | "bad-boards"
   bad_time            | "bad-time"
   bad_species         | "bad-species"
   bad_width           | "bad-width"
@@ -16,5 +18,6 @@ pub table Refusal     | word: Str {
   no_such_destination | "no-such-destination"
   conflict            | "conflict"
   superseded          | "superseded"
+  taken               | "taken"
   full                | "full"
 }

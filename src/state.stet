@@ -2,16 +2,33 @@
 import server/saved_state
 import server/store
 import ./board { Board, Description, Reading }
+import ./piece { Piece }
 import ./refusal { Refusal }
-import ./units { BoardNumber }
+import ./units { BoardNumber, PieceNumber }
 
 const max_boards = 100_000
+const max_pieces = 100_000
 const max_readings = 1_000_000
 const max_readings_per_board = 10_000
 
 pub type State {
   pub readonly boards: store.Table<BoardNumber, Board> = store.Table(),
   pub readonly readings: store.Table<(BoardNumber, Moment), Reading> = store.Table(),
+  pub readonly pieces: store.Table<PieceNumber, Piece, store.InMemory, PieceIndexes> =
+    store.Table(),
+}
+
+pub data PieceIndexes { board: store.Index<BoardNumber> }
+
+pub PieceIndexes is store.Indexes<PieceNumber, Piece> {
+  // The keys are unique, so the store refuses any change that leaves a board in two pieces.
+  fn add_keys(edit self, _number: PieceNumber, piece: Piece) {
+    claim every number: BoardNumber {
+      @board.has(number) == ((old @board).has(number) or piece.boards.has(number))
+    }
+
+    for number in piece.boards { @board.add_unique(number) }
+  }
 }
 
 pub State is store.Tables
@@ -47,8 +64,21 @@ pub State is saved_state.Stored {
     kept_moves = tx.keeps_rule("a board's time of moving changes with its room", are_dated)
     proved require kept_moves
 
+    are_newer = after.pieces.all_changes(before.pieces, (_, was, now) => keeps_piece(was, now))
+    kept_pieces = tx.keeps_rule("a piece is never removed, or replaced by an older one", are_newer)
+    proved require kept_pieces
+
+    are_described = after.pieces.all_new_values(
+      before.pieces,
+      piece => piece.boards,
+      numbers => numbers.all(number => after.boards.has(number)),
+    )
+    kept_described = tx.keeps_rule("a piece's boards have been described", are_described)
+    proved require kept_described
+
     if not tx.skips_proof {
       proved require if before.is_valid() { after.is_valid() }
+      proved require if before.shares_no_board() { after.shares_no_board() }
     }
   }
 }
@@ -61,12 +91,32 @@ pub spec fn State.is_valid(self) -> Bool {
   }
 }
 
-pub proof fn new_state_is_valid() { claim State {}.is_valid() }
+// A board is never in two pieces.
+pub spec fn State.shares_no_board(self) -> Bool {
+  every number: BoardNumber {
+    every one: PieceNumber {
+      every other: PieceNumber {
+        if @is_in_piece(number, one) and @is_in_piece(number, other) { one == other }
+      }
+    }
+  }
+}
+
+pub spec fn State.is_in_piece(self, number: BoardNumber, holder: PieceNumber) -> Bool {
+  @pieces.row(holder) is some(found) and found.boards.has(number)
+}
+
+pub proof fn new_state_is_valid() { claim State {}.is_valid() and State {}.shares_no_board() }
 
 fn keeps_latest(before: Board?, after: Board?) -> Bool {
   was = before else return true
   now = after else return true
   now.description == was.description or now.description.at > was.description.at
+}
+
+fn keeps_piece(before: Piece?, after: Piece?) -> Bool {
+  was = before else return true
+  after is some(now) and (now == was or now.at > was.at)
 }
 
 // The time of the move decides which readings are on the board's curve.
@@ -164,4 +214,45 @@ pub spec fn State.has_history(self, number: BoardNumber, history: [Reading]) -> 
   })
     and (every reading in history { @readings.row((number, reading.at)) == reading })
     and board.are_in_order(history)
+}
+
+// Its boards have been described. And it's there already, or else none of them is in another piece,
+// and it's later than the one that it replaces, or it's new and there's room.
+pub spec fn State.may_plan(self, number: PieceNumber, planned: Piece) -> Bool {
+  are_free = every it in planned.boards {
+    every holder: PieceNumber {
+      if @is_in_piece(it, holder) { holder == number }
+    }
+  }
+
+  (every it in planned.boards { @boards.row(it) is not none })
+    and if @pieces.row(number) is some(known) {
+      known == planned or (known.at < planned.at and are_free)
+    } else {
+      @pieces.size() < 100_000 and are_free
+    }
+}
+
+// Adds a piece, or replaces it by a later one, which frees the boards that it leaves out.
+pub fn State.plan(edit self, number: PieceNumber, planned: Piece) {
+  if not planned.boards.all(it => @boards.has(it)) { fail Refusal.no_such_board }
+  if @pieces.get(number) is some(known) {
+    if planned == known { return }
+    if planned.at == known.at { fail Refusal.conflict }
+    if planned.at < known.at { fail Refusal.superseded }
+  }
+
+  if planned.boards.any(it => @piece_with(it) is some(holder) and holder != number) {
+    fail Refusal.taken
+  }
+
+  if not @pieces.has(number) and @pieces.size() >= max_pieces { fail Refusal.full }
+  @pieces.put(number, planned)
+}
+
+// Returns the piece that a board is in.
+pub fn State.piece_with(self, number: BoardNumber) -> PieceNumber? {
+  claim every holder: PieceNumber { @is_in_piece(number, holder) == (result == holder) }
+
+  @pieces.find(it => it.board, number).map(row => row.0)
 }

@@ -57,12 +57,13 @@ test "a board whose history is full still accepts a retransmission" {
 }
 
 // Returns whether the rules allow this edit, when board 7 came to the loft on day 1 and was read
-// then.
+// and put in piece 1 then.
 fn is_allowed(make_edit: fn(edit State)) -> Bool {
   var before = State {}
   before.describe(7, stored_in("shed", 0))
   before.describe(7, stored_in("loft", 1))
   before.record(7, reading_on(1))
+  before.plan(1, piece_of([7], 1))
 
   var after = copy before, tx = saved_state.fake_tx("", Moment.epoch())
   make_edit(edit after)
@@ -107,4 +108,52 @@ test "the rules refuse to miss a move, or to make one up" {
     description: first,
     moved_at: on_day(2),
   }))
+}
+
+fn piece_of(boards: piece.Boards, day: Int) -> Piece {
+  Piece { at: on_day(day), destination: "madrid", boards }
+}
+
+// Boards 1 to 3 are described. Piece 1 has had boards 1 and 2 since day 1, and piece 2 has board 3.
+fn with_two_pieces() -> State {
+  var state = State {}
+  for number in 1..=3 { state.describe(number, stored_in("shed", 0)) }
+
+  state.plan(1, piece_of([1, 2], 1))
+  state.plan(2, piece_of([3], 1))
+  state
+}
+
+test "a piece is refused for an unknown board first, then for its time, and then for a taken one" {
+  var state = with_two_pieces()
+  state.plan(1, piece_of([1, 2], 1))
+  expect state.plan(1, piece_of([3, 4], 0)) fails :no_such_board
+  expect state.plan(1, piece_of([3], 0)) fails :superseded
+  expect state.plan(1, piece_of([3], 1)) fails :conflict
+  expect state.plan(1, Piece { ..piece_of([1, 2], 1), destination: "cairo" }) fails :conflict
+  expect state.plan(1, piece_of([1, 3], 2)) fails :taken
+  expect state.pieces.get(1) == piece_of([1, 2], 1)
+}
+
+test "a later piece frees just the boards that it leaves out" {
+  var state = with_two_pieces()
+  state.plan(1, piece_of([2], 2))
+  expect state.plan(2, piece_of([2], 2)) fails :taken
+  state.plan(2, piece_of([1], 2))
+  expect state.piece_with(1) == 2 and state.piece_with(2) == 1 and state.piece_with(3) is none
+}
+
+test "when there's no room for another piece, one can still be replaced" {
+  var state = with_two_pieces()
+  for number in 3..=100_000 { state.plan(number, piece_of([], 1)) }
+
+  expect state.plan(0, piece_of([], 1)) fails :full
+  state.plan(1, piece_of([1], 2))
+}
+
+test "the rules refuse to lose a piece, or to give it a board that was never described" {
+  expect is_allowed(state => state.pieces.put(1, piece_of([], 2)))
+  expect not is_allowed(state => state.pieces.put(1, piece_of([], each(0, 1))))
+  expect not is_allowed(state => state.pieces.remove(1))
+  expect not is_allowed(state => state.pieces.put(each(1, 2), piece_of([8], 2)))
 }

@@ -1,6 +1,7 @@
 // Names and measurements. Each one's range is part of its type, so it's checked where it's read.
 
 pub type BoardNumber = Int where 0 <= it <= 999_999_999
+pub type PieceNumber = Int where 0 <= it <= 999_999_999
 
 pub type Millimeters = Decimal(1)
 pub type Width = Millimeters where 1 <= it <= 5_000

@@ -35,6 +35,7 @@ A request is one datagram of up to 1,200 bytes. Send it again, unchanged, until 
     READ   number time reading temperature destination
     PIECE  number time destination boards
     STATUS number time destination
+    CHECK  number time
 
 | Field | Is |
 |-|-|
@@ -75,8 +76,8 @@ destination; and `readings`, how many the board has had. Where candidates differ
 `low..high`.
 
 `RETRY` means that saving failed, so send the request again. `ERR word` means that it was refused and
-changed nothing. The word is `bad-…` for a malformed field, `no-such-…` for an unknown board or name,
-`wrong-clock`, `conflict` if something else was sent with that time, `superseded` if a later BOARD or
+changed nothing. The word is `bad-…` for a malformed field, `no-such-…` for an unknown board, piece or
+name, `wrong-clock`, `conflict` if something else was sent with that time, `superseded` if a later BOARD or
 PIECE was, `taken` if a board is in another piece, or `full`.
 
 ## Asking without measuring
@@ -91,6 +92,12 @@ and then `measured=DATE`, that reading's date in UTC. But wood doesn't stay as i
 - DRYING, when its last date is before today.
 
 DUE has no `ready=`. A board with no readings gets just `DUE readings=0`.
+
+**CHECK** goes by the STATUS of each board in a piece, for the piece's destination. The answer is the
+first of these that any board has: DRIER-ROOM, STALLED, DUE, MEASURE-AGAIN, DRYING, CONFIRM, READY.
+For DRYING, each end of `ready=` is the latest such end among the drying boards. Then come
+`width-change`, for the boards glued edge to edge, unless one has no readings, and `boards`, each
+number with its answer's word. A piece without boards gets just `EMPTY`.
 
 ## Getting a good date
 - A first date needs two visits in the board's room that are five days or more apart. Between closer

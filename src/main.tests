@@ -645,12 +645,54 @@ fn ask_about_wet_boards() {
     == "DRIER-ROOM try=dry-room limit=9.6 moisture=22.0 width-change=-12.8 readings=1 measured=2026-11-01"
 }
 
-test "the studio asks about its boards" {
+fn check(number: Int, now: Moment = today()) -> Text { question("CHECK", number, "", now) }
+
+fn plan_a_piece() {
+  add_board(8, drying)
+  add_board(9, drying, species: "ipe,peroba-rosa")
+  expect status(8).starts_with("DRYING ready=2027-02-25 ")
+  expect status(9).starts_with("DRYING ready=2027-02-15..2027-03-10 ")
+
+  expect plan(1, 0, "9,1,8") == "OK"
+  expect plan(1, 0, "1,8,9") == "OK"
+  expect check(1)
+    == "DRYING ready=2027-02-25..2027-03-10 width-change=-12.4..-12.2 boards=1:READY,8:DRYING,9:DRYING"
+}
+
+fn pass_a_board_to_another_piece() {
+  expect plan(2, 1, "3,1") == "ERR taken"
+  expect plan(2, 2, "3,3") == "ERR bad-boards"
+  expect plan(2, 3, "3,99") == "ERR no-such-board"
+  expect check(2) == "ERR no-such-piece"
+
+  expect plan(1, 4, "1,2,8") == "OK"
+  expect check(1) == "DUE boards=1:READY,2:DUE,8:DRYING"
+  expect plan(2, 5, "9,7,6") == "OK"
+  expect check(2)
+    == "DRIER-ROOM try=dry-room width-change=-21.0..-20.8 boards=6:DUE,7:DRIER-ROOM,9:DRYING"
+  expect plan(1, 0, "9,1,8") == "ERR superseded"
+}
+
+fn check_a_piece_after_a_kill() {
+  expect plan(1, 6, "1,3") == "OK"
+  scenarios.kill()
+  start([])
+  expect check(1) == "READY width-change=-1.2 boards=1:READY,3:READY"
+  expect check(1, today() + 1s) == "DUE width-change=-1.2 boards=1:READY,3:DUE"
+
+  expect plan(1, 7, "-") == "OK"
+  expect check(1) == "EMPTY"
+}
+
+test "the studio asks about its boards, and makes pieces of them" {
   with_samples(() => {
     ask_about_fresh_and_unmeasured_boards()
     ask_after_35_days()
     ask_after_a_week_in_doubtful_air()
     ask_about_wet_boards()
+    plan_a_piece()
+    pass_a_board_to_another_piece()
+    check_a_piece_after_a_kill()
   })
 }
 
@@ -773,5 +815,35 @@ test "a board in a piece is described and read as any other" {
     move_board(1, today(), "shed")
     expect request("READ", 1, today(), "9.0 20 brasilia") == "READY {dry_figures}"
     expect plan(2, 0, "1") == "ERR taken"
+  })
+}
+
+test "CHECK goes by the piece's own destination, and by its boards as they are now" {
+  with_samples(() => {
+    add_board(10, dry_lately)
+    add_board(9, [("2027-01-04", "12.0"), ("2027-01-05", "12.0")])
+    expect plan(1, 0, "10,9") == "OK"
+    expect check(1) == "MEASURE-AGAIN width-change=-3.4 boards=9:MEASURE-AGAIN,10:READY"
+
+    expect request("PIECE", 1, today(), "santos 10,9") == "OK"
+    expect check(1) == "READY width-change=8.9 boards=9:READY,10:READY"
+    _ = request("READ", 10, today(), "30.0 20 brasilia")
+    expect check(1).ends_with(" boards=9:READY,10:MEASURE-AGAIN")
+  })
+}
+
+test "CHECK is refused if any board's STATUS is" {
+  with_samples(() => {
+    add_board(1, dry_lately)
+    add_board(2, [], room: "loft")
+    expect plan(1, 0, "1,2") == "OK"
+    expect plan(2, 0, "-") == "OK"
+    expect request("CHECK", 1, today() + each(11m, day * -367)) == "ERR wrong-clock"
+
+    replace_table("rooms.csv", rooms_without_loft)
+    expect check(1) == "ERR no-such-room"
+    replace_table("destinations.csv", "name,celsius,humidity\nsantos,25,75\n")
+    expect check(1) == "ERR no-such-destination"
+    expect check(2) == "EMPTY"
   })
 }

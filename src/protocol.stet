@@ -3,9 +3,10 @@ import time
 import ./board { Candidates, Cut, Description, Reading }
 import ./piece { Boards, Piece }
 import ./refusal { Refusal }
-import ./report { Report }
+import ./report { Report, Verdict }
 import ./span { Span }
 import ./status { Status }
+import ./summary
 import ./units {
   BoardNumber, Celsius, Degrees, MeterValue, Millimeters, Name, Percent, PieceNumber, Width,
 }
@@ -19,19 +20,22 @@ pub type Change =
   | measure(BoardNumber, Reading, destination: Name)
   | plan(PieceNumber, Piece)
 
-pub type Question = status(BoardNumber, at: Moment, destination: Name)
+pub type Question =
+  | status(BoardNumber, at: Moment, destination: Name)
+  | check(PieceNumber, at: Moment)
 
 // Returns a request's words, or none for any other datagram. Those get no reply, since two servers
 // that answered each other's errors would never stop.
 pub fn request_words(datagram: [u8]) -> List<Str>? {
   words = (try datagram.utf8()).words().list()
-  if words is ["BOARD" | "READ" | "PIECE" | "STATUS", ..] { words } else { none }
+  if words is ["BOARD" | "READ" | "PIECE" | "STATUS" | "CHECK", ..] { words } else { none }
 }
 
 pub fn parse(words: [Str]) -> Request fails Refusal {
   match words {
     ["STATUS", number, at, destination] =>
       :question(:status(board_number(number), moment(at), name(destination)))
+    ["CHECK", number, at] => :question(:check(piece_number(number), moment(at)))
     else => :change(parse_change(words))
   }
 }
@@ -115,17 +119,7 @@ pub fn report_text(report: Report) -> Text {
   claim result.contains(" limit={report.limit} ")
   claim result.ends_with(" readings={report.readings}")
 
-  verdict: Text = match report.verdict {
-    :ready => "READY"
-    :needs_drier_room(some(room)) => "DRIER-ROOM try={room}"
-    :needs_drier_room(none) => "DRIER-ROOM"
-    :needs_confirming => "CONFIRM"
-    :drying(dates) => "DRYING ready={span_text(dates)}"
-    :stalled => "STALLED"
-    :needs_readings => "MEASURE-AGAIN"
-    :due => "DUE"
-  }
-
+  verdict = verdict_text(report.verdict)
   moisture = span_text(report.moisture)
   width_change = span_text(report.width_change)
   "{verdict} limit={report.limit} moisture={moisture} width-change={width_change} readings={report.readings}"
@@ -139,6 +133,43 @@ pub fn status_text(status: Status) -> Text {
     :unmeasured => "DUE readings=0"
     :measured(report, date) => "{report_text(report)} measured={date}"
   }
+}
+
+// Each of the piece's boards has the status at the same position.
+pub fn piece_text(numbers: [BoardNumber], statuses: [Status]) -> Text {
+  require numbers.size == statuses.size
+
+  claim result.starts_with("READY ")
+    == (not statuses.is_empty() and every it in statuses { it.verdict() is :ready })
+
+  if statuses.is_empty() { return "EMPTY" }
+  whole = summary.of(statuses)
+  width_change: Text = if whole.width_change is some(range) {
+    "width-change={span_text(range)} "
+  } else {
+    ""
+  }
+
+  each_board = List.filled_by(numbers.size, i => "{numbers[i]}:{word_for(statuses[i].verdict())}")
+  "{verdict_text(whole.verdict)} {width_change}boards={each_board.join(",")}"
+}
+
+fn verdict_text(verdict: Verdict) -> Text {
+  match verdict {
+    :needs_drier_room(some(room)) => "{word_for(verdict)} try={room}"
+    :drying(dates) => "{word_for(verdict)} ready={span_text(dates)}"
+    else => word_for(verdict)
+  }
+}
+
+table word_for(verdict: Verdict) -> Str {
+  :ready               => "READY"
+  :needs_drier_room(_) => "DRIER-ROOM"
+  :needs_confirming    => "CONFIRM"
+  :drying(_)           => "DRYING"
+  :stalled             => "STALLED"
+  :needs_readings      => "MEASURE-AGAIN"
+  :due                 => "DUE"
 }
 
 fn span_text<T: Shown + Equal>(span: Span<T>) -> Text {

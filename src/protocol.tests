@@ -71,6 +71,9 @@ test "a bad question is refused with the field that's at fault" {
   expect parse_line("STATUS {each("-1", "1000000000")} {at} madrid") fails :bad_board
   expect parse_line("STATUS 17 today madrid") fails :bad_time
   expect parse_line("STATUS 17 {at} Madrid") fails :bad_name
+  expect parse_line("CHECK 5 {at} madrid") fails :bad_fields
+  expect parse_line("CHECK {each("x", "1000000000")} {at}") fails :bad_piece
+  expect parse_line("CHECK 5 today") fails :bad_time
 }
 
 test "a reply is never taken for a request" (words: List<Text>) {

@@ -1,5 +1,6 @@
 // Answers a question from the saved State, which it can't change.
 import ./commands { check_clock, gather, is_timely }
+import ./piece { Piece }
 import ./protocol { Question }
 import ./refusal { Refusal }
 import ./state { State }
@@ -14,9 +15,35 @@ pub fn answer(state: State, tables: Tables, question: Question, now: Moment) -> 
     succeeds == (is_timely(at, now) and can_look_up(state, tables, number, destination))
   }
 
+  claim if question is :check(number, at) {
+    succeeds
+      == (is_timely(at, now)
+        and state.pieces.row(number) is some(piece)
+        and every it in piece.boards { can_look_up(state, tables, it, piece.destination) })
+  }
+
   claim if succeeds and question is :status(number, _, destination) {
     status_of(state, tables, number, destination, now) returns found
       and result == protocol.status_text(found)
+  }
+
+  // A piece is READY exactly when it has boards and STATUS calls each of them READY.
+  claim if succeeds and question is :check(number, _) {
+    state.pieces.row(number) is some(piece)
+      and result.starts_with("READY ")
+        == (not piece.boards.is_empty() and every it in piece.boards {
+          is_called_ready(state, tables, it, piece.destination, now)
+        })
+  }
+
+  claim if succeeds and question is :status(number, _, destination) {
+    result.starts_with("READY ") == is_called_ready(state, tables, number, destination, now)
+  }
+
+  claim if succeeds and question is :check(number, _) {
+    state.pieces.row(number) is some(piece)
+      and statuses_in(state, tables, piece, now) returns statuses
+      and result == protocol.piece_text(piece.boards, statuses)
   }
 
   match question {
@@ -24,7 +51,25 @@ pub fn answer(state: State, tables: Tables, question: Question, now: Moment) -> 
       check_clock(at, now)
       protocol.status_text(status_of(state, tables, number, destination, now))
     }
+    :check(number, at) => {
+      check_clock(at, now)
+      piece = state.piece(number)
+      protocol.piece_text(piece.boards, statuses_in(state, tables, piece, now))
+    }
   }
+}
+
+fn statuses_in(state: State, tables: Tables, piece: Piece, now: Moment) -> List<Status>
+    fails Refusal {
+  claim succeeds == every it in piece.boards { can_look_up(state, tables, it, piece.destination) }
+  claim if succeeds {
+    result.size == piece.boards.size and every i in 0..result.size {
+      status_of(state, tables, piece.boards[i], piece.destination, now) returns found
+        and found == result[i]
+    }
+  }
+
+  piece.boards.map(number => status_of(state, tables, number, piece.destination, now))
 }
 
 fn status_of(
@@ -46,4 +91,14 @@ spec fn can_look_up(state: State, tables: Tables, number: BoardNumber, destinati
   state.boards.row(number) is some(board)
     and tables.knows(board.description)
     and tables.destinations.has(destination)
+}
+
+spec fn is_called_ready(
+  state: State,
+  tables: Tables,
+  number: BoardNumber,
+  destination: Name,
+  now: Moment,
+) -> Bool {
+  status_of(state, tables, number, destination, now) returns found and found.verdict() is :ready
 }

@@ -216,6 +216,10 @@ pub spec fn State.has_history(self, number: BoardNumber, history: [Reading]) -> 
     and board.are_in_order(history)
 }
 
+pub fn State.piece(self, number: PieceNumber) -> Piece {
+  @pieces.get(number) else fail Refusal.no_such_piece
+}
+
 // Its boards have been described. And it's there already, or else none of them is in another piece,
 // and it's later than the one that it replaces, or it's new and there's room.
 pub spec fn State.may_plan(self, number: PieceNumber, planned: Piece) -> Bool {

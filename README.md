@@ -36,6 +36,7 @@ A request is one datagram of up to 1,200 bytes. Send it again, unchanged, until 
     PIECE  number time destination boards
     STATUS number time destination
     CHECK  number time
+    STOCK  number time destination
 
 | Field | Is |
 |-|-|
@@ -98,6 +99,10 @@ first of these that any board has: DRIER-ROOM, STALLED, DUE, MEASURE-AGAIN, DRYI
 For DRYING, each end of `ready=` is the latest such end among the drying boards. Then come
 `width-change`, for the boards glued edge to edge, unless one has no readings, and `boards`, each
 number with its answer's word. A piece without boards gets just `EMPTY`.
+
+**STOCK** lists the boards, from that number up, that are in no piece and whose STATUS for that
+destination is READY, as in `FREE 3,8,12`, or `FREE -` for none. It gives the lowest 50. If there are
+more, it ends with `next=NUMBER`, which is the number to ask from next.
 
 ## Getting a good date
 - A first date needs two visits in the board's room that are five days or more apart. Between closer

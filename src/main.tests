@@ -647,16 +647,23 @@ fn ask_about_wet_boards() {
 
 fn check(number: Int, now: Moment = today()) -> Text { question("CHECK", number, "", now) }
 
+fn stock(first: Int, destination: Str = "brasilia", now: Moment = today()) -> Text {
+  question("STOCK", first, destination, now)
+}
+
 fn plan_a_piece() {
   add_board(8, drying)
   add_board(9, drying, species: "ipe,peroba-rosa")
   expect status(8).starts_with("DRYING ready=2027-02-25 ")
   expect status(9).starts_with("DRYING ready=2027-02-15..2027-03-10 ")
 
+  expect stock(0) == "FREE 1,3,4"
   expect plan(1, 0, "9,1,8") == "OK"
   expect plan(1, 0, "1,8,9") == "OK"
   expect check(1)
     == "DRYING ready=2027-02-25..2027-03-10 width-change=-12.4..-12.2 boards=1:READY,8:DRYING,9:DRYING"
+  expect stock(0) == "FREE 3,4"
+  expect stock(5) == "FREE -"
 }
 
 fn pass_a_board_to_another_piece() {
@@ -682,6 +689,16 @@ fn check_a_piece_after_a_kill() {
 
   expect plan(1, 7, "-") == "OK"
   expect check(1) == "EMPTY"
+  expect stock(0) == "FREE 1,3,4"
+}
+
+fn fifty_even_numbers(first: Int) -> Text { List.filled_by(50, i => "{first + 2 * i}").join(",") }
+
+fn list_more_boards_than_fit() {
+  for number in 100..=200 by 2 { add_board(number, dry_lately) }
+
+  expect stock(100) == "FREE {fifty_even_numbers(100)} next=200"
+  expect stock(101) == "FREE {fifty_even_numbers(102)}"
 }
 
 test "the studio asks about its boards, and makes pieces of them" {
@@ -693,6 +710,7 @@ test "the studio asks about its boards, and makes pieces of them" {
     plan_a_piece()
     pass_a_board_to_another_piece()
     check_a_piece_after_a_kill()
+    list_more_boards_than_fit()
   })
 }
 
@@ -845,5 +863,52 @@ test "CHECK is refused if any board's STATUS is" {
     replace_table("destinations.csv", "name,celsius,humidity\nsantos,25,75\n")
     expect check(1) == "ERR no-such-destination"
     expect check(2) == "EMPTY"
+  })
+}
+
+test "STOCK goes by its destination and the server's clock" {
+  with_samples(() => {
+    expect stock(0, "atlantis") == "ERR no-such-destination"
+    expect request("STOCK", 0, today() + each(11m, day * -367), "brasilia") == "ERR wrong-clock"
+
+    add_board(0, [("2027-01-04", "12.0"), ("2027-01-05", "12.0")])
+    add_board(5, dry_lately, room: "shed")
+    add_board(999_999_999, dry_lately)
+    expect stock(0, "santos") == "FREE 0,5,999999999"
+    expect stock(5) == "FREE 5,999999999"
+    expect stock(0, now: today() + day * 4) == "FREE 999999999"
+    expect request("STOCK", 0, today(), "brasilia") == "FREE 999999999"
+  })
+}
+
+test "STOCK leaves out a board whose room or candidate has left the tables" {
+  with_samples(() => {
+    add_board(1, dry_lately, room: "loft")
+    add_board(2, dry_lately, species: "ipe,jatoba")
+    add_board(3, dry_lately)
+    expect stock(0) == "FREE 1,2,3"
+
+    scenarios.write_file("tables/species.csv", "{species_header}jatoba,0.75,23,4.5,8.5\n")
+    scenarios.write_file("tables/corrections.csv", "species,reading,moisture\njatoba,9,8.2\n")
+    replace_table("rooms.csv", rooms_without_loft)
+    expect stock(0) == "FREE 3"
+    expect status(2) == "ERR no-such-species"
+  })
+}
+
+test "a question that arrives with a change sees all of it or none" {
+  with_samples(() => {
+    for number in 1..=3 { add_board(number, dry_lately) }
+    expect plan(1, 0, "1") == "OK"
+    udp_connect_to("other", server_port)
+
+    replies = simulate(only: [], () => tasks.map_index(2, i => if i == 0 {
+      plan(1, 1, "2,3")
+    } else {
+      request("STOCK", 0, today(), "brasilia", "other")
+    }))
+
+    expect replies[0] == "OK" and replies[1][..] is "FREE 2,3" | "FREE 1"
+    expect stock(0) == "FREE 1"
   })
 }

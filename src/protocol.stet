@@ -13,6 +13,9 @@ import ./units {
 
 pub const max_request_size = 1_200
 
+// The most boards that a reply to STOCK lists.
+pub const max_listed = 50
+
 pub type Request = change(Change) | question(Question)
 
 pub type Change =
@@ -23,12 +26,17 @@ pub type Change =
 pub type Question =
   | status(BoardNumber, at: Moment, destination: Name)
   | check(PieceNumber, at: Moment)
+  | stock(first: BoardNumber, at: Moment, destination: Name)
 
 // Returns a request's words, or none for any other datagram. Those get no reply, since two servers
 // that answered each other's errors would never stop.
 pub fn request_words(datagram: [u8]) -> List<Str>? {
   words = (try datagram.utf8()).words().list()
-  if words is ["BOARD" | "READ" | "PIECE" | "STATUS" | "CHECK", ..] { words } else { none }
+  if words is ["BOARD" | "READ" | "PIECE" | "STATUS" | "CHECK" | "STOCK", ..] {
+    words
+  } else {
+    none
+  }
 }
 
 pub fn parse(words: [Str]) -> Request fails Refusal {
@@ -36,6 +44,8 @@ pub fn parse(words: [Str]) -> Request fails Refusal {
     ["STATUS", number, at, destination] =>
       :question(:status(board_number(number), moment(at), name(destination)))
     ["CHECK", number, at] => :question(:check(piece_number(number), moment(at)))
+    ["STOCK", number, at, destination] =>
+      :question(:stock(board_number(number), moment(at), name(destination)))
     else => :change(parse_change(words))
   }
 }
@@ -152,6 +162,13 @@ pub fn piece_text(numbers: [BoardNumber], statuses: [Status]) -> Text {
 
   each_board = List.filled_by(numbers.size, i => "{numbers[i]}:{word_for(statuses[i].verdict())}")
   "{verdict_text(whole.verdict)} {width_change}boards={each_board.join(",")}"
+}
+
+// If there are too many to list, the first that's left out is named as the next.
+pub fn stock_text(free: [BoardNumber]) -> Text {
+  if free.is_empty() { return "FREE -" }
+  listed = free.first_items(max_listed).map(number => "{number}").join(",")
+  if free.get(max_listed) is some(next) { "FREE {listed} next={next}" } else { "FREE {listed}" }
 }
 
 fn verdict_text(verdict: Verdict) -> Text {

@@ -67,10 +67,11 @@ test "a bad piece is refused with the field that's at fault" {
 
 test "a bad question is refused with the field that's at fault" {
   at = "2027-01-09T10:00:00Z"
-  expect parse_line("STATUS 17 {at} {each("", "madrid santos")}") fails :bad_fields
-  expect parse_line("STATUS {each("-1", "1000000000")} {at} madrid") fails :bad_board
-  expect parse_line("STATUS 17 today madrid") fails :bad_time
-  expect parse_line("STATUS 17 {at} Madrid") fails :bad_name
+  command = each("STATUS", "STOCK")
+  expect parse_line("{command} 17 {at} {each("", "madrid santos")}") fails :bad_fields
+  expect parse_line("{command} {each("-1", "1000000000")} {at} madrid") fails :bad_board
+  expect parse_line("{command} 17 today madrid") fails :bad_time
+  expect parse_line("{command} 17 {at} Madrid") fails :bad_name
   expect parse_line("CHECK 5 {at} madrid") fails :bad_fields
   expect parse_line("CHECK {each("x", "1000000000")} {at}") fails :bad_piece
   expect parse_line("CHECK 5 today") fails :bad_time

@@ -6,7 +6,7 @@ import ./refusal { Refusal }
 import ./state { State }
 import ./status { Status }
 import ./tables { Tables }
-import ./units { BoardNumber, Name }
+import ./units { BoardNumber, Name, PieceNumber }
 
 // Ages go by `now`. The question's own time only has to be in range.
 pub fn answer(state: State, tables: Tables, question: Question, now: Moment) -> Text fails Refusal {
@@ -20,6 +20,10 @@ pub fn answer(state: State, tables: Tables, question: Question, now: Moment) -> 
       == (is_timely(at, now)
         and state.pieces.row(number) is some(piece)
         and every it in piece.boards { can_look_up(state, tables, it, piece.destination) })
+  }
+
+  claim if question is :stock(_, at, destination) {
+    succeeds == (is_timely(at, now) and tables.destinations.has(destination))
   }
 
   claim if succeeds and question is :status(number, _, destination) {
@@ -46,6 +50,10 @@ pub fn answer(state: State, tables: Tables, question: Question, now: Moment) -> 
       and result == protocol.piece_text(piece.boards, statuses)
   }
 
+  claim if succeeds and question is :stock(first, _, destination) {
+    result == protocol.stock_text(free_boards(state, tables, first, destination, now))
+  }
+
   match question {
     :status(number, at, destination) => {
       check_clock(at, now)
@@ -56,7 +64,59 @@ pub fn answer(state: State, tables: Tables, question: Question, now: Moment) -> 
       piece = state.piece(number)
       protocol.piece_text(piece.boards, statuses_in(state, tables, piece, now))
     }
+    :stock(first, at, destination) => {
+      check_clock(at, now)
+      _ = tables.destination(destination)
+      protocol.stock_text(free_boards(state, tables, first, destination, now))
+    }
   }
+}
+
+// Returns the lowest that are free from `first` up, as many as a reply lists and one more.
+fn free_boards(
+  state: State,
+  tables: Tables,
+  first: BoardNumber,
+  destination: Name,
+  now: Moment,
+) -> List<BoardNumber> {
+  claim result.size <= 51 and piece.are_rising(result)
+  claim every number in result {
+    number >= first and is_free(state, tables, number, destination, now)
+  }
+
+  // None is left out, unless it comes after all 51.
+  claim every number: BoardNumber {
+    if number >= first and is_free(state, tables, number, destination, now) {
+      result.has(number) or (result.size == 51 and number > result[50])
+    }
+  }
+
+  var found = List<BoardNumber>()
+  for number in state.boards.all().from(first).keys() {
+    if is_free(state, tables, number, destination, now) { found.push(number) }
+    if found.size > protocol.max_listed { break }
+  }
+
+  found
+}
+
+fn is_free(
+  state: State,
+  tables: Tables,
+  number: BoardNumber,
+  destination: Name,
+  now: Moment,
+) -> Bool {
+  claim result
+    == (is_called_ready(state, tables, number, destination, now)
+      and every holder: PieceNumber { not state.is_in_piece(number, holder) })
+
+  if state.piece_with(number) is not none { return false }
+
+  // STATUS would be refused too, since the board's room or a candidate has left the tables.
+  facts = gather(state, tables, number, destination) catch _ { return false }
+  status.is_ready(facts, now)
 }
 
 fn statuses_in(state: State, tables: Tables, piece: Piece, now: Moment) -> List<Status>

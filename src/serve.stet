@@ -3,6 +3,7 @@ import error
 import net
 import tasks
 import server/rules
+import server/store
 import ./commands
 import ./protocol
 import ./questions
@@ -56,6 +57,10 @@ fn carry_out(tables: Tables, words: [Str]) -> Text {
       rules.no_caller(),
       (state, tx) => commands.run(edit state, tables, change, tx.now),
     )
-    :question(question) => questions.answer(database.state(), tables, question, Clock.now())
+    :question(question) => {
+      // STOCK may read every board, and other requests are served meanwhile.
+      now = Clock.now()
+      store.read_state(database.state(), state => questions.answer(state, tables, question, now))
+    }
   }
 }

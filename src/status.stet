@@ -55,6 +55,15 @@ pub fn of(facts: Facts, now: Moment) -> Status {
   :measured(latest, time.date(newest.at))
 }
 
+// This fits no curves, which would take too long for every board in a full server.
+pub fn is_ready(facts: Facts, now: Moment) -> Bool {
+  claim result == (of(facts, now).verdict() is :ready)
+
+  newest = facts.history.max_by(it => it.at) else return false
+  may_still_be_dry(newest, facts, now)
+    and readiness.is_ready(facts.history, facts.candidates, readiness.limit_for(facts.destination))
+}
+
 fn may_still_be_dry(newest: Reading, facts: Facts, now: Moment) -> Bool {
   has_stayed_in_dry_air = facts.board.was_in_its_room(newest.at)
     and readiness.can_dry(facts.room, readiness.limit_for(facts.destination))

@@ -76,7 +76,7 @@ After the answer come `limit`, the most moisture that the destination allows, in
 destination; and `readings`, how many the board has had. Where candidates differ, a value is a range,
 `low..high`.
 
-`RETRY` means that saving failed, so send the request again. `ERR word` means that it was refused and
+`RETRY` means that saving failed or the server is stopping, so send the request again. `ERR word` means that it was refused and
 changed nothing. The word is `bad-…` for a malformed field, `no-such-…` for an unknown board, piece or
 name, `wrong-clock`, `conflict` if something else was sent with that time, `superseded` if a later BOARD or
 PIECE was, `taken` if a board is in another piece, or `full`.

@@ -41,7 +41,7 @@ fn handle(socket: net.Socket, tables: Tables, datagram: Datagram) {
     match e {
       Refusal(refusal) => "ERR {refusal.word}"
       error.Error(failure) => {
-        Log.line("can't save a change: {failure}")
+        Log.line("can't carry out a request: {failure}")
         "RETRY"
       }
     }

@@ -1,5 +1,5 @@
 #!/usr/bin/env python3
-"""Tries the built server over a real socket: the longest history, damaged requests and a kill.
+"""Tries the built server over a real socket: the largest inputs, damaged requests and a kill.
 
 The test runner starts this in an empty folder, and sets PROGRAM and PORT.
 """
@@ -89,17 +89,43 @@ def fill_history():
     return answer
 
 
+def plan_largest_piece(last_answer):
+    """Returns the answer to CHECK. Board 1 has the longest history, and the others are ready."""
+    status = ask(f"STATUS 1 {stamp(0)} brasilia")
+    assert status.split(" limit=")[1].startswith(last_answer.split(" limit=")[1] + " measured=")
+
+    others = range(10**9 - 31, 10**9)
+    for number in others:
+        assert ask(f"BOARD {number} {stamp(0)} {','.join(CANDIDATES)} 5000 mixed dry-room") == "OK"
+        ask_all([f"READ {number} {stamp(day * 86_400)} 6 20 brasilia" for day in (358, 359)])
+
+    numbers = ",".join(map(str, others))
+    assert ask(f"STOCK 0 {stamp(0)} brasilia") == f"FREE {numbers}"
+    assert ask(f"PIECE 999999999 {stamp(0)} brasilia {numbers},1") == "OK"
+    answer = ask(f"CHECK 999999999 {stamp(0)}")
+    assert answer.endswith(" boards=1:DRYING," + ",".join(f"{n}:READY" for n in others)), answer
+    return answer
+
+
 def send_damaged_requests():
     """Each request gets a reply, whatever has happened to its fields."""
     board = f"BOARD 2 {stamp(0)} {CANDIDATES[0]} 200 flat dry-room"
     assert ask(board) == "OK"
+    others = [
+        f"PIECE 2 {stamp(0)} brasilia 2,1",
+        f"STATUS 2 {stamp(0)} brasilia",
+        f"CHECK 2 {stamp(0)}",
+        f"STOCK 2 {stamp(0)} brasilia",
+    ]
     with socket.socket(type=socket.SOCK_DGRAM) as meter:
         meter.settimeout(30)
-        for index in range(2_000):
-            whole = random.choice([board, f"READ 2 {stamp(index * 9_000)} 18.5 25.0 brasilia"])
+        for index in range(6_000):
+            read = f"READ 2 {stamp(index * 3_000)} 18.5 25.0 brasilia"
+            whole = random.choice([board, read, *others])
+            fields_at = whole.index(" ") + 1
             request = list(whole)
             for _ in range(random.randint(1, 3)):
-                request[random.randrange(6, len(request))] = random.choice("0189e-.,: \0é")
+                request[random.randrange(fields_at, len(request))] = random.choice("0189e-.,: \0é")
             meter.sendto("".join(request).encode(), ADDRESS)
             assert meter.recv(2_000).endswith(b"\n")
 
@@ -110,6 +136,7 @@ server = start()
 try:
     wait_until_listening(server)
     last_answer = fill_history()
+    checked = plan_largest_piece(last_answer)
     send_damaged_requests()
 
     server.kill()
@@ -117,6 +144,7 @@ try:
     server = start()
     wait_until_listening(server)
     assert ask(reading(MAX_READINGS - 1)) == last_answer, "the kill changed a board's history"
+    assert ask(f"CHECK 999999999 {stamp(0)}") == checked, "the kill changed a piece"
 
     server.terminate()
     assert server.wait(20) == 0, "the server didn't stop cleanly"

@@ -1,0 +1,151 @@
+#!/usr/bin/env python3
+"""Fills the built server with boards, readings and pieces, and times the largest questions.
+
+It takes about two minutes, so `stet test --scripts` leaves it out. After `stet build`, run:
+
+    top=$PWD; (cd "$(mktemp -d)" && PROGRAM=$top/tmp/main PORT=9000 "$top/slow/full_server.py")
+"""
+import os
+import select
+import socket
+import subprocess
+import time
+from contextlib import contextmanager
+from pathlib import Path
+
+ADDRESS = ("127.0.0.1", int(os.environ["PORT"]))
+MAX_BOARDS = MAX_PIECES = 100_000
+MAX_READINGS = 1_000_000
+CANDIDATES = [f"{n:02}".ljust(40, "x") for n in range(16)]  # The most, with the longest names.
+NOW = int(time.time())
+HOUR = 3_600
+
+# The boards have the longest numbers. STOCK has to go through nearly all of them to find one.
+BOARDS = range(10**9 - MAX_BOARDS, 10**9)
+LONGEST = BOARDS[:32]  # These have 10,000 readings each, and make up the largest piece.
+DRYING = BOARDS[32:3_032]  # These have the most visits that a curve can.
+NEARLY_DRY = BOARDS[3_032:-51]  # These are dry until their last reading.
+READY = BOARDS[-51:]
+
+TABLES = {
+    "species": ["name,percent_per_degree,fiber_saturation,radial,tangential"]
+    + [f"{name},0.75,28,4,8" for name in CANDIDATES],
+    "corrections": ["species,reading,moisture"]
+    + [f"{name},{r},{r + n / 10}" for n, name in enumerate(CANDIDATES) for r in range(6, 31)],
+    "rooms": ["name,celsius,humidity", "dry-room,26,33"],
+    "destinations": ["name,celsius,humidity", "brasilia,26,33", "atacama,26,10"],
+}
+
+
+@contextmanager
+def server_running():
+    """The server is killed at the end."""
+    options = ["--listen", "%s:%d" % ADDRESS, "--tables", "tables", "--data", "data"]
+    server = subprocess.Popen([os.environ["PROGRAM"], *options], stdout=subprocess.PIPE, text=True)
+    try:
+        assert server.stdout.readline().startswith("listening on "), "the server didn't start"
+        yield
+    finally:
+        server.kill()
+        server.wait()
+
+
+def request(command, number, age, fields=""):
+    at = time.strftime("%Y-%m-%dT%H:%M:%SZ", time.gmtime(NOW - age))
+    return f"{command} {number} {at} {fields}".encode()
+
+
+def connect():
+    meter = socket.socket(type=socket.SOCK_DGRAM)
+    meter.settimeout(60)
+    meter.connect(ADDRESS)
+    return meter
+
+
+def answer_on(meter):
+    return meter.recv(2_000).decode().rstrip().split(" ", 2)[2]
+
+
+def ask(*parts):
+    with connect() as meter:
+        meter.send(request(*parts))
+        return answer_on(meter)
+
+
+def send_all(requests, at_once=60):
+    with connect() as meter:
+        for index in range(len(requests) + at_once):
+            if index >= at_once:
+                answer = answer_on(meter)
+                assert not answer.startswith(("ERR", "RETRY")), answer
+            if index < len(requests):
+                meter.send(requests[index])
+
+
+def readings():
+    """Yields each reading's board, age in seconds and value."""
+    for board in LONGEST:
+        yield from ((board, index * 520, 12 + index / 500) for index in range(10_000))
+    for board in DRYING:
+        yield from ((board, index * 12 * HOUR, 12 + index / 6) for index in range(121))
+    for board in READY:
+        yield from ((board, age, 6.5) for age in (0, 24 * HOUR))
+    for age, value in [(0, 12), (HOUR, 6.5), (24 * HOUR, 6.5), (25 * HOUR, 6.5)]:
+        yield from ((board, age, value) for board in NEARLY_DRY)
+
+
+def fill():
+    # For the Atacama, no room is dry enough. So filling fits no curves, which is quicker.
+    send_all([request("BOARD", n, 1, f"{CANDIDATES[0]} 5000 mixed dry-room") for n in BOARDS])
+    reads = [request("READ", n, age, f"{value:.1f} 20 atacama") for n, age, value in readings()]
+    send_all(reads[:MAX_READINGS])
+    species = ",".join(CANDIDATES)
+    send_all([request("BOARD", n, 0, f"{species} 5000 mixed dry-room") for n in BOARDS])
+    assert ask("PIECE", 0, 0, f"brasilia {','.join(map(str, LONGEST))}") == "OK"
+    send_all([request("PIECE", n, 0, "brasilia -") for n in range(1, MAX_PIECES)])
+
+
+def ask_in_time(*parts):
+    began = time.monotonic()
+    answer = ask(*parts)
+    seconds = time.monotonic() - began
+    print(f"{parts[0]} took {seconds:.3f} s")
+    assert seconds < 5
+    return answer
+
+
+def ask_largest_questions():
+    assert ask("BOARD", 0, 0, f"{CANDIDATES[0]} 200 flat dry-room") == "ERR full"
+    assert ask("READ", READY[0], 1, "8 20 brasilia") == "ERR full"
+    assert ask("PIECE", MAX_PIECES, 0, "brasilia -") == "ERR full"
+    assert ask("PIECE", 1, -1, f"brasilia {LONGEST[-1]}") == "ERR taken"
+
+    status = ask_in_time("STATUS", LONGEST[0], 0, "brasilia")
+    assert status.startswith("DRYING ") and " readings=10000 " in status, status
+    check = ask_in_time("CHECK", 0, 0)
+    assert check.split()[:2] == status.split()[:2], check
+    assert check.endswith(" boards=" + ",".join(f"{n}:DRYING" for n in LONGEST)), check
+    stock = ask_in_time("STOCK", 0, 0, "brasilia")
+    assert stock == f"FREE {','.join(map(str, READY[:50]))} next={READY[50]}", stock
+
+
+def measure_during_stock():
+    """A meter doesn't have to wait until STOCK has been answered."""
+    with connect() as office:
+        office.send(request("STOCK", 0, 0, "brasilia"))
+        assert ask("READ", READY[0], 0, "6.5 20 brasilia").startswith("READY ")
+        assert not select.select([office], [], [], 0)[0], "STOCK held up a reading"
+        assert answer_on(office).startswith("FREE ")
+
+
+Path("tables").mkdir()
+for name, lines in TABLES.items():
+    Path(f"tables/{name}.csv").write_text("\n".join(lines) + "\n")
+
+with server_running():
+    fill()
+    ask_largest_questions()
+
+with server_running():
+    ask_largest_questions()
+    measure_during_stock()

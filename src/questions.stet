@@ -82,18 +82,32 @@ fn free_boards(
 ) -> List<BoardNumber> {
   claim result.size <= 51 and piece.are_rising(result)
   claim every number in result {
-    number >= first and is_free(state, tables, number, destination, now)
+    number >= first and is_in_stock(state, tables, number, destination, now)
   }
 
   // None is left out, unless it comes after all 51.
   claim every number: BoardNumber {
-    if number >= first and is_free(state, tables, number, destination, now) {
+    if number >= first and is_in_stock(state, tables, number, destination, now) {
       result.has(number) or (result.size == 51 and number > result[50])
     }
   }
 
   var found = List<BoardNumber>()
-  for number in state.boards.all().from(first).keys() {
+  numbers = state.boards.all().from(first).keys()
+  prove every number in numbers { number >= first }
+  prove piece.are_rising(numbers)
+  prove every number: BoardNumber {
+    if number >= first and is_in_stock(state, tables, number, destination, now) {
+      numbers.has(number)
+    }
+  }
+
+  for at, number in numbers {
+    invariant found.size <= 50
+    invariant every i in 0..at {
+      if is_in_stock(state, tables, numbers[i], destination, now) { found.has(numbers[i]) }
+    }
+
     if is_free(state, tables, number, destination, now) { found.push(number) }
     if found.size > protocol.max_listed { break }
   }
@@ -108,9 +122,7 @@ fn is_free(
   destination: Name,
   now: Moment,
 ) -> Bool {
-  claim result
-    == (is_called_ready(state, tables, number, destination, now)
-      and every holder: PieceNumber { not state.is_in_piece(number, holder) })
+  claim result == is_in_stock(state, tables, number, destination, now)
 
   if state.piece_with(number) is not none { return false }
 
@@ -160,5 +172,16 @@ spec fn is_called_ready(
   destination: Name,
   now: Moment,
 ) -> Bool {
-  status_of(state, tables, number, destination, now) returns found and found.verdict() is :ready
+  gather(state, tables, number, destination) returns facts and status.is_ready_now(facts, now)
+}
+
+spec fn is_in_stock(
+  state: State,
+  tables: Tables,
+  number: BoardNumber,
+  destination: Name,
+  now: Moment,
+) -> Bool {
+  is_called_ready(state, tables, number, destination, now)
+    and every holder: PieceNumber { not state.is_in_piece(number, holder) }
 }

@@ -34,6 +34,8 @@ pub fn of(facts: Facts, now: Moment) -> Status {
     }
   }
 
+  claim (result.verdict() is :ready) == is_ready_now(facts, now)
+
   // No board is called ready that READ wouldn't, or that hasn't been measured for over 35 days.
   claim if result.verdict() is :ready {
     readiness.has_two_dry_visits(facts.history, facts.candidates, facts.destination.settles_at + 2)
@@ -57,7 +59,7 @@ pub fn of(facts: Facts, now: Moment) -> Status {
 
 // This fits no curves, which would take too long for every board in a full server.
 pub fn is_ready(facts: Facts, now: Moment) -> Bool {
-  claim result == (of(facts, now).verdict() is :ready)
+  claim result == is_ready_now(facts, now)
 
   newest = facts.history.max_by(it => it.at) else return false
   may_still_be_dry(newest, facts, now)
@@ -68,6 +70,13 @@ fn may_still_be_dry(newest: Reading, facts: Facts, now: Moment) -> Bool {
   has_stayed_in_dry_air = facts.board.was_in_its_room(newest.at)
     and readiness.can_dry(facts.room, readiness.limit_for(facts.destination))
   now - newest.at <= if has_stayed_in_dry_air { max_age } else { max_age_in_doubtful_air }
+}
+
+// READ would call it ready, and that isn't out of date.
+pub spec fn is_ready_now(facts: Facts, now: Moment) -> Bool {
+  readiness.has_two_dry_visits(facts.history, facts.candidates, facts.destination.settles_at + 2)
+    and facts.history.max_by(it => it.at) is some(newest)
+    and not is_out_of_date(:ready, newest, facts, now)
 }
 
 // These are the three cases of DUE that README.md lists.

@@ -1,7 +1,8 @@
 # Is This Board Ready
 
 A UDP server for a moisture meter. It corrects a reading for species and temperature, says when the
-board will be dry enough for its destination, and predicts how much its width will change there.
+board will be dry enough for its destination, and predicts how much its width will change there. It also
+keeps track of which boards are promised to a piece of furniture, and when that can be glued up.
 
     stet build
     tmp/main --listen 127.0.0.1:9000 --tables tables --data data
@@ -104,6 +105,30 @@ number with its answer's word. A piece without boards gets just `EMPTY`.
 destination is READY, as in `FREE 3,8,12`, or `FREE -` for none. It gives the lowest 50. If there are
 more, it ends with `next=NUMBER`, which is the number to ask from next.
 
+## A table, from STOCK to READY
+Here `>` is a request, and `<` is its reply without the number and the time. The studio sees what's
+free, and picks two of those boards for table 1, with board 9, which is still drying:
+
+    > STOCK 0 2027-01-09T09:00:00Z brasilia
+    < FREE 3,8,12
+    > PIECE 1 2027-01-09T09:01:00Z brasilia 3,8,9
+    < OK
+    > CHECK 1 2027-01-09T09:02:00Z
+    < DRYING ready=2027-02-25 width-change=-7.6 boards=3:READY,8:READY,9:DRYING
+
+By that date, nobody has measured them for over 35 days. So each needs two new dry visits:
+
+    > CHECK 1 2027-02-25T08:00:00Z
+    < DUE width-change=-7.6 boards=3:DUE,8:DUE,9:DUE
+    > READ 3 2027-02-25T09:00:00Z 9.0 20 brasilia       (and boards 8 and 9)
+    > CHECK 1 2027-02-25T09:05:00Z
+    < CONFIRM width-change=-1.8 boards=3:CONFIRM,8:CONFIRM,9:CONFIRM
+    > READ 3 2027-02-26T09:00:00Z 9.0 20 brasilia       (and boards 8 and 9)
+    > CHECK 1 2027-02-26T09:05:00Z
+    < READY width-change=-1.8 boards=3:READY,8:READY,9:READY
+
+Now it can be glued up. Leave a finished piece as it is, or its boards would go back into stock.
+
 ## Getting a good date
 - A first date needs two visits in the board's room that are five days or more apart. Between closer
   ones, the difference could be the meter's own error.
@@ -145,6 +170,8 @@ the file is damaged, and otherwise keeps the present data as `data-before-…`:
 Whatever was sent after the backup is then missing, so a board that has read wet since could pass for
 dry. Send those requests again. The server can't see these backups, and logs that it knows of none.
 
+A build from before PIECE won't start on data that has pieces, so going back to one takes a backup.
+
 ## What's proved
 The proofs begin at a request that has been parsed and tables that have been loaded, and end at the
 text of the answer. They take the store to work as documented, and say nothing of a request that
@@ -183,17 +210,30 @@ panics, which gets no reply. A reading's time is whatever its meter said, so a m
   and the board would shrink no less. It couldn't gain READY, go from too wet to CONFIRM, or lose
   DRIER-ROOM. This doesn't cover the date or a stall (rule 6 in NOTES.md).
 
+**The questions**
+- A question is answered exactly when its time is in range, and the board, piece and names that it
+  needs are known. The code that answers it has no way to change the saved data.
+- STATUS gets the answer and figures of the board's newest reading, with DUE in just the cases above.
+- No question calls a board READY that READ wouldn't, or whose newest reading is over 35 days old.
+  STATUS never gives a date, or a range of them, that has wholly gone by.
+- A piece is READY exactly when it has boards and STATUS calls each of them READY for the piece's
+  destination. Its other answers, its dates and its width change are worked out by the rules above.
+- STOCK finds just the boards that are in no piece and that STATUS calls READY, lowest first from its
+  number, up to the 51st. Writing out 50 of them and `next` is only tested.
+
 **The saved data**
-- A request is accepted exactly when its time is in range, its board and names are known, it neither
-  conflicts nor is superseded, and there's room. Then it's saved as it was sent, and no other board
-  or reading changes.
+- BOARD, READ or PIECE is accepted exactly when its time is in range, its boards and names are known,
+  it neither conflicts nor is superseded, it takes no board from another piece, and there's room.
+  Then it's saved as it was sent, and no other board, reading or piece changes.
 - Recording a reading that's already there changes nothing. A board has at most one for each time.
 - No request changes or removes a reading, or saves one for a board that was never described.
 - No request removes a board, or replaces its description by one that isn't later. Its time of moving
   changes just when its room does.
+- No request puts a board in two pieces, or one that was never described in any. Nor does one remove
+  a piece, or replace it by one that isn't later.
 
 ## What's checked as it runs
-The rules in the last two points are also checked at every change, as is that a reading is saved
+The rules in the last three points are also checked at every change, as is that a reading is saved
 under its own time. A change that broke one wouldn't be saved. The proofs about a history rely on
 that time being right in the data that the server starts with, which isn't checked again at startup.
 
@@ -206,8 +246,12 @@ that time being right in the data that the server starts with, which isn't check
   to go right to a tenth, with a meter that's off by up to 0.1.
 - That a higher newest reading never brings a candidate's date forward, or gives it one.
 - Reading the requests and the tables, and which `ERR` word a refusal gets.
-- In a reply's text, the board and time, the words STALLED and MEASURE-AGAIN, how the three ranges are
-  written, and that there's no `try` when no room would do. Sending it to the meter that asked.
-- That a refused request's changes are discarded, that an answered reading survives a crash or a
-  power failure, and that requests which arrive at the same moment take effect one at a time.
+- In a reply's text, the number and time, the words STALLED and MEASURE-AGAIN, how the three ranges
+  are written, and that there's no `try` when no room would do. Sending it to the meter that asked.
+- How the answers to questions are written out, apart from whether STATUS begins with READY or DUE,
+  and CHECK with READY. That a question is given the server's clock and the latest saved data.
+- That a refused request's changes are discarded, that an answered reading or piece survives a crash
+  or a power failure, and that requests which arrive at the same moment take effect one at a time.
+- That a full server answers STOCK within 5 seconds, and serves readings meanwhile. It took about a
+  quarter of a second in slow/full_server.py, which is run by hand.
 - The commands for backing up and restoring, which a test takes from this page.

@@ -912,3 +912,23 @@ test "a question that arrives with a change sees all of it or none" {
     expect stock(0) == "FREE 1"
   })
 }
+
+test "a table goes from STOCK to READY as README.md shows" {
+  with_samples(() => {
+    for number in [3, 8, 12] { add_board(number, dry_lately) }
+    add_board(9, drying)
+    expect stock(0) == "FREE 3,8,12"
+    expect plan(1, 0, "3,8,9") == "OK"
+    expect check(1) == "DRYING ready=2027-02-25 width-change=-7.6 boards=3:READY,8:READY,9:DRYING"
+    expect check(1, morning("2027-02-25")) == "DUE width-change=-7.6 boards=3:DUE,8:DUE,9:DUE"
+
+    for (date, word) in [("2027-02-25", "CONFIRM"), ("2027-02-26", "READY")] {
+      scenarios.move_clock(morning(date) - Clock.now())
+      for number in [3, 8, 9] {
+        _ = request("READ", number, morning(date), "9.0 20 brasilia")
+      }
+
+      expect check(1, morning(date)) == "{word} width-change=-1.8 boards=3:{word},8:{word},9:{word}"
+    }
+  })
+}

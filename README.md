@@ -1,8 +1,8 @@
 # Is This Board Ready
 
 A UDP server for a moisture meter. It corrects a reading for species and temperature, says when the
-board will be dry enough for its destination, and predicts how much its width will change there. It also
-keeps track of which boards are promised to a piece of furniture, and when that can be glued up.
+board will be dry enough for its destination, and predicts how much its width will change there. It
+also keeps track of which boards are promised to a piece of furniture, and when that can be glued up.
 
     stet build
     tmp/main --listen 127.0.0.1:9000 --tables tables --data data
@@ -77,10 +77,10 @@ After the answer come `limit`, the most moisture that the destination allows, in
 destination; and `readings`, how many the board has had. Where candidates differ, a value is a range,
 `low..high`.
 
-`RETRY` means that saving failed or the server is stopping, so send the request again. `ERR word` means that it was refused and
-changed nothing. The word is `bad-…` for a malformed field, `no-such-…` for an unknown board, piece or
-name, `wrong-clock`, `conflict` if something else was sent with that time, `superseded` if a later BOARD or
-PIECE was, `taken` if a board is in another piece, or `full`.
+`RETRY` means that saving failed or the server is stopping, so send the request again. `ERR word`
+means that it was refused and changed nothing. The word is `bad-…` for a malformed field, `no-such-…`
+for an unknown board, piece or name, `wrong-clock`, `conflict` if something else was sent with that
+time, `superseded` if a later BOARD or PIECE was, `taken` if a board is in another piece, or `full`.
 
 ## Asking without measuring
 A question changes nothing. It goes by all that's saved, and measures ages by the server's clock.

@@ -4,13 +4,15 @@
 None.
 
 ## Rules that must always hold
+Where a rule judges a board by its readings or visits, it means those that haven't been withdrawn.
+
 1. A board is never READY unless it was dry at two visits that are from 12 hours to 35 days apart,
    with no wet reading since. So it's never called ready on one reading alone, nor while its newest
    reading is too wet.
-2. A reading counts once, however often and in whatever order it arrives.
+2. A reading counts once, however often and in whatever order it arrives, until it's withdrawn.
 3. No ready date is promised when the storage air can't dry the board enough.
 4. If a board's species is unknown, every answer covers all of its listed candidates.
-5. A reading that got an answer is never lost or changed.
+5. A reading that got an answer is never lost or changed. One that's withdrawn is still kept.
 6. A higher reading never makes a board look drier. That is, had any of its readings been higher, at
    the same times and temperatures:
    - neither end of `moisture` would be lower, nor either end of `width-change` higher;
@@ -31,6 +33,10 @@ None.
 12. A piece that got OK is never lost, and is only replaced by a later one. Its boards have all been
     described.
 13. A question or a refused request changes nothing.
+14. A withdrawn reading has no say in whether its board is ready, or when it will be, even if it's
+    sent again.
+15. Withdrawing a reading changes no other reading, and no board or piece.
+16. A withdrawal that got OK is never lost or undone. It's always of a reading that was saved.
 
 ## Other rules
 - A board and a time identify a reading, since a board may well read the same twice. So meters need
@@ -39,8 +45,13 @@ None.
   as `wrong-clock`. Within that, meters' clocks are trusted, so a slow one passes for a late reading.
 - Ready dates are in UTC. A date is counted from the last visit, so READ may give one that's past.
   STATUS only keeps a range while its last date isn't, so its first may be.
-- The verdict is always for the board's whole history, even in the reply to a late or repeated
-  reading. The moisture and the width change are for the reading that was sent.
+- The verdict is always for all the readings that count, even in the reply to a late, repeated or
+  withdrawn one. The moisture and the width change are for the reading that was sent.
+- A withdrawn reading keeps its time. So a copy of it is still answered, by the board's other
+  readings, or by `DUE readings=0` if it has none. Any other reading with that time is a `conflict`.
+- After its fields, WITHDRAW is refused for the first of these: `wrong-clock`, `no-such-board`,
+  `no-such-reading`. So a reading that's over 366 days old can't be withdrawn, and one that arrives
+  after its WITHDRAW was refused counts.
 - A visit counts by its wettest reading. One wet reading makes a ready board need two more dry visits.
 - If a board's last two visits are dry but over 35 days apart, it's answered as one with a single dry
   visit, even if it was READY before. Exactly 35 days will do. Only the readings' times decide this,
@@ -78,9 +89,10 @@ None.
   `no-such-board`, `conflict` or `superseded`, `taken`, `full`. Its boards are compared as numbers, so
   `3,03` is `bad-boards`.
 - STOCK's number needn't be a board's. Its destination has to be known, even if there are no boards.
-- A datagram that's too long, isn't UTF-8 or doesn't begin with one of the six requests' words gets no
-  reply. A number or a time that can't be read is `-` in the reply.
+- A datagram that's too long, isn't UTF-8 or doesn't begin with one of the seven requests' words gets
+  no reply. A number or a time that can't be read is `-` in the reply.
 - There's room for 100,000 boards, 100,000 pieces and 1,000,000 readings, with 10,000 for one board.
-  Nothing is ever removed, so a board's number can't be used again, a piece without boards still
-  counts, and anyone who can reach the port can use up that room for good.
+  Nothing is ever removed, so a board's number can't be used again, a withdrawn reading or a piece
+  without boards still takes room, and anyone who can reach the port can use up that room for good.
+  WITHDRAW is never refused as `full`.
 - A bad table stops the server from starting, with exit code 2.

@@ -13,6 +13,7 @@ pub table Refusal     | word: Str {
   bad_name            | "bad-name"
   wrong_clock         | "wrong-clock"
   no_such_board       | "no-such-board"
+  no_such_reading     | "no-such-reading"
   no_such_piece       | "no-such-piece"
   no_such_species     | "no-such-species"
   no_such_room        | "no-such-room"

@@ -16,6 +16,10 @@ pub type State {
   pub readonly readings: store.Table<(BoardNumber, Moment), Reading> = store.Table(),
   pub readonly pieces: store.Table<PieceNumber, Piece, store.InMemory, PieceIndexes> =
     store.Table(),
+
+  // The keys of the readings that no longer count. Those stay in `readings`, so that a late copy of
+  // one isn't taken for a new reading.
+  pub readonly withdrawals: store.Table<(BoardNumber, Moment), ()> = store.Table(),
 }
 
 pub data PieceIndexes { board: store.Index<BoardNumber> }
@@ -51,6 +55,15 @@ pub State is saved_state.Stored {
       after.readings.all_changes(before.readings, (key, _, _) => after.boards.has(key.0))
     kept_board = tx.keeps_rule("a reading belongs to a board", have_boards)
     proved require kept_board
+
+    are_final = after.withdrawals.all_old_rows(before.withdrawals, _ => false)
+    kept_final = tx.keeps_rule("a withdrawal is never undone", are_final)
+    proved require kept_final
+
+    have_readings =
+      after.withdrawals.all_changes(before.withdrawals, (key, _, _) => after.readings.has(key))
+    kept_reading = tx.keeps_rule("a withdrawal belongs to a reading", have_readings)
+    proved require kept_reading
 
     are_kept = after.boards.all_changes(before.boards, (_, _, board) => board is not none)
     kept_boards = tx.keeps_rule("a board is never removed", are_kept)
@@ -169,9 +182,9 @@ pub spec fn State.may_record(self, number: BoardNumber, reading: Reading) -> Boo
   }
 }
 
-// Adds a reading to a board's history, unless it's there already.
+// Saves a board's reading, unless it's there already.
 pub fn State.record(edit self, number: BoardNumber, reading: Reading) {
-  // A reading that's accepted is in the history, and no other reading is touched.
+  // A reading that's accepted is saved, and no other reading is touched.
   claim if succeeds { @readings.row((number, reading.at)) == reading }
   claim @readings.differs_only_at(old @readings, (number, reading.at))
 
@@ -192,7 +205,20 @@ pub fn State.record(edit self, number: BoardNumber, reading: Reading) {
   @readings.insert((number, reading.at), reading)
 }
 
-// Returns a board's readings, oldest first.
+// Takes a reading out of its board's history for good, unless it's out already.
+pub fn State.withdraw(edit self, number: BoardNumber, at: Moment) {
+  // A retransmission changes nothing.
+  claim if (old self).is_withdrawn(number, at) { identical(self, old self) }
+
+  if not @readings.has((number, at)) { fail Refusal.no_such_reading }
+  if not @withdrawals.has((number, at)) { @withdrawals.insert((number, at), ()) }
+}
+
+pub spec fn State.is_withdrawn(self, number: BoardNumber, at: Moment) -> Bool {
+  @withdrawals.row((number, at)) is not none
+}
+
+// Returns a board's readings that haven't been withdrawn, oldest first.
 pub fn State.history(self, number: BoardNumber) -> List<Reading> {
   claim if @is_valid() { @has_history(number, result) }
 
@@ -204,15 +230,19 @@ pub fn State.history(self, number: BoardNumber) -> List<Reading> {
 
   prove every row in rows { row.0.0 == number }
   prove every row in rows { @readings.row(row.0) == row.1 }
-  rows.map(row => row.1)
+  rows.filter(row => not @withdrawals.has(row.0)).map(row => row.1)
 }
 
-// These are all of the board's readings and no others, each once, in order of time.
+// These are all of the board's readings that haven't been withdrawn and no others, each once, in
+// order of time.
 pub spec fn State.has_history(self, number: BoardNumber, history: [Reading]) -> Bool {
   (every at: Moment {
-    if @readings.row((number, at)) is some(reading) { history.has(reading) }
+    if @readings.row((number, at)) is some(reading) and not @is_withdrawn(number, at) {
+      history.has(reading)
+    }
   })
     and (every reading in history { @readings.row((number, reading.at)) == reading })
+    and (every reading in history { not @is_withdrawn(number, reading.at) })
     and board.are_in_order(history)
 }
 

@@ -56,12 +56,51 @@ test "a board whose history is full still accepts a retransmission" {
   state.record(8, reading_on(0))
 }
 
+type Step = read_on(FewDays) | withdraw(FewDays)
+
+test "a history has just the readings that weren't withdrawn after they first arrived" (
+  steps: List<(Bool, Step)>,
+) {
+  var state = State {}, arrived = Set<(Int, Int)>(), withdrawn = Set<(Int, Int)>()
+  for (is_ours, step) in steps {
+    number = if is_ours { 7 } else { 8 }
+    match step {
+      :read_on(day) => {
+        state.record(number, reading_on(day))
+        arrived.add((number, day))
+      }
+      :withdraw(day) if arrived.has((number, day)) => {
+        state.withdraw(number, on_day(day))
+        withdrawn.add((number, day))
+      }
+      :withdraw(day) => {
+        expect state.withdraw(number, on_day(day)) fails :no_such_reading
+      }
+    }
+  }
+
+  days = [0, 1, 2, 3, 4, 5].filter(day => arrived.has((7, day)) and not withdrawn.has((7, day)))
+  expect state.history(7) == days.map(day => reading_on(day))
+}
+
+test "a withdrawn reading keeps its time and its room" {
+  var state = State {}
+  for day in 0..max_readings_per_board { state.record(7, reading_on(day)) }
+
+  state.withdraw(7, on_day(0))
+  expect state.record(7, reading_on(0, 16)) fails :conflict
+  expect state.record(7, reading_on(-1)) fails :full
+  expect state.history(7).size == 9_999
+}
+
 // Returns whether the rules allow this edit, when board 7 came to the loft on day 1 and was read
-// and put in piece 1 then.
+// and put in piece 1 then. Its reading of day 0 was withdrawn.
 fn is_allowed(make_edit: fn(edit State)) -> Bool {
   var before = State {}
   before.describe(7, stored_in("shed", 0))
   before.describe(7, stored_in("loft", 1))
+  before.record(7, reading_on(0))
+  before.withdraw(7, on_day(0))
   before.record(7, reading_on(1))
   before.plan(1, piece_of([7], 1))
 
@@ -80,6 +119,13 @@ test "the rules refuse to change, remove or copy a reading" {
 
 test "the rules refuse a reading that has no board" {
   expect not is_allowed(state => state.record(8, reading_on(2)))
+}
+
+test "the rules refuse to undo a withdrawal, or to have one without its reading" {
+  expect is_allowed(state => state.withdraw(7, on_day(each(0, 1))))
+  expect not is_allowed(state => state.withdrawals.remove((7, on_day(0))))
+  expect not is_allowed(state => state.withdrawals.put((7, on_day(2)), ()))
+  expect not is_allowed(state => state.readings.remove((7, on_day(0))))
 }
 
 test "the rules refuse to remove a board" { expect not is_allowed(state => state.boards.remove(7)) }

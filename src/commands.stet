@@ -28,6 +28,13 @@ pub fn run(edit state: State, tables: Tables, change: Change, now: Moment) -> Te
         and (old state).may_record(number, reading))
   }
 
+  claim if change is :withdraw(number, at) {
+    succeeds
+      == (is_timely(at, now)
+        and (old state).boards.row(number) is not none
+        and (old state).readings.row((number, at)) is not none)
+  }
+
   claim if change is :plan(number, piece) {
     succeeds
       == (is_timely(piece.at, now)
@@ -40,6 +47,7 @@ pub fn run(edit state: State, tables: Tables, change: Change, now: Moment) -> Te
     state.boards.row(number)?.description == description
       and state.boards.differs_only_at(old state.boards, number)
       and identical(state.readings, old state.readings)
+      and identical(state.withdrawals, old state.withdrawals)
       and identical(state.pieces, old state.pieces)
   }
 
@@ -47,6 +55,15 @@ pub fn run(edit state: State, tables: Tables, change: Change, now: Moment) -> Te
     state.readings.row((number, reading.at)) == reading
       and state.readings.differs_only_at(old state.readings, (number, reading.at))
       and identical(state.boards, old state.boards)
+      and identical(state.withdrawals, old state.withdrawals)
+      and identical(state.pieces, old state.pieces)
+  }
+
+  claim if succeeds and change is :withdraw(number, at) {
+    state.is_withdrawn(number, at)
+      and state.withdrawals.differs_only_at(old state.withdrawals, (number, at))
+      and identical(state.boards, old state.boards)
+      and identical(state.readings, old state.readings)
       and identical(state.pieces, old state.pieces)
   }
 
@@ -55,14 +72,22 @@ pub fn run(edit state: State, tables: Tables, change: Change, now: Moment) -> Te
       and state.pieces.differs_only_at(old state.pieces, number)
       and identical(state.boards, old state.boards)
       and identical(state.readings, old state.readings)
+      and identical(state.withdrawals, old state.withdrawals)
   }
 
-  // A reading is answered from the facts about its board, once it's one of them.
+  // A reading is answered from the facts about its board, once it's one of them. A late copy of a
+  // withdrawn one is answered too, but doesn't become one of them again.
   claim if succeeds and change is :measure(number, reading, destination) {
     gather(state, tables, number, destination) returns facts
-      and result == protocol.report_text(report.of(reading, facts))
+      and result
+        == if facts.history.is_empty() {
+          "DUE readings=0"
+        } else {
+          protocol.report_text(report.of(reading, facts))
+        }
       and if (old state).is_valid() {
-        state.has_history(number, facts.history) and facts.history.has(reading)
+        state.has_history(number, facts.history)
+          and facts.history.has(reading) == not (old state).is_withdrawn(number, reading.at)
       }
   }
 
@@ -78,7 +103,17 @@ pub fn run(edit state: State, tables: Tables, change: Change, now: Moment) -> Te
       check_clock(reading.at, now)
       _ = state.board(number)
       state.record(number, reading)
-      protocol.report_text(report.of(reading, gather(state, tables, number, destination)))
+      facts = gather(state, tables, number, destination)
+
+      // That's so if this is a late copy, and all of the board's readings have been withdrawn.
+      if facts.history.is_empty() { return protocol.status_text(:unmeasured) }
+      protocol.report_text(report.of(reading, facts))
+    }
+    :withdraw(number, at) => {
+      check_clock(at, now)
+      _ = state.board(number)
+      state.withdraw(number, at)
+      "OK"
     }
     :plan(number, piece) => {
       check_clock(piece.at, now)

@@ -701,17 +701,19 @@ fn list_more_boards_than_fit() {
   expect stock(101) == "FREE {fifty_even_numbers(102)}"
 }
 
+fn ask_about_boards_and_make_pieces() {
+  ask_about_fresh_and_unmeasured_boards()
+  ask_after_35_days()
+  ask_after_a_week_in_doubtful_air()
+  ask_about_wet_boards()
+  plan_a_piece()
+  pass_a_board_to_another_piece()
+  check_a_piece_after_a_kill()
+  list_more_boards_than_fit()
+}
+
 test "the studio asks about its boards, and makes pieces of them" {
-  with_samples(() => {
-    ask_about_fresh_and_unmeasured_boards()
-    ask_after_35_days()
-    ask_after_a_week_in_doubtful_air()
-    ask_about_wet_boards()
-    plan_a_piece()
-    pass_a_board_to_another_piece()
-    check_a_piece_after_a_kill()
-    list_more_boards_than_fit()
-  })
+  with_samples(() => ask_about_boards_and_make_pieces())
 }
 
 test "CONFIRM lasts 35 days, or 7 if the board was moved after its reading" {
@@ -930,5 +932,110 @@ test "a table goes from STOCK to READY as README.md shows" {
 
       expect check(1, morning(date)) == "{word} width-change=-1.8 boards=3:{word},8:{word},9:{word}"
     }
+  })
+}
+
+fn withdraw(number: Int, date: Str, meter: Str = "meter") -> Text {
+  request("WITHDRAW", number, morning(date), "", meter)
+}
+
+fn read_board(number: Int, date: Str, value: Str, meter: Str = "meter") -> Text {
+  request("READ", number, morning(date), "{value} 20 brasilia", meter)
+}
+
+const four_good_weeks: [(Str, Str)] = [
+  ("2026-12-08", "24.0"),
+  ("2026-12-15", "21.0"),
+  ("2026-12-22", "18.5"),
+  ("2026-12-29", "16.5"),
+]
+
+const after_fifth_week =
+  "DRYING ready=2027-02-03 limit=9.6 moisture=13.0 width-change=-5.0 readings=5"
+
+fn withdraw_a_nail() {
+  add_board(301, four_good_weeks)
+  expect read_board(301, "2027-01-05", "51.4").starts_with("STALLED ")
+  for _ in 0..2 {
+    expect send("WITHDRAW 301 2027-01-05T09:00:00Z") == "301 2027-01-05T09:00:00Z OK\n"
+  }
+
+  expect status(301)
+    == "DRYING ready=2027-02-01 limit=9.6 moisture=14.2 width-change=-6.1 readings=4 measured=2026-12-29"
+  expect read_board(301, "2027-01-06", "15.0") == after_fifth_week
+}
+
+fn withdraw_every_reading() {
+  add_board(302, dry_lately)
+  expect stock(300) == "FREE 302"
+  expect send("WITHDRAW 302 2027-01-04T06:00:00-03:00") == "302 2027-01-04T06:00:00-03:00 OK\n"
+  expect status(302)
+    == "CONFIRM limit=9.6 moisture=8.2 width-change=-0.6 readings=1 measured=2027-01-05"
+  expect stock(300) == "FREE -"
+  expect withdraw(302, "2027-01-05") == "OK"
+  expect status(302) == "DUE readings=0"
+}
+
+fn withdraw_in_a_piece() {
+  add_board(303, [("2027-01-04", "9.0"), ("2027-01-05", "9.0"), ("2027-01-06", "30.0")])
+  expect plan(3, 0, "303") == "OK"
+  expect check(3) == "MEASURE-AGAIN width-change=-13.7 boards=303:MEASURE-AGAIN"
+  expect withdraw(303, "2027-01-06") == "OK"
+  expect check(3) == "READY width-change=-0.6 boards=303:READY"
+  expect stock(300) == "FREE -"
+}
+
+fn withdraw_the_only_fresh_reading() {
+  add_board(304, [("2026-12-01", "9.0"), ("2026-12-02", "9.0"), ("2027-01-05", "9.0")])
+  expect status(304).starts_with("READY ")
+  expect withdraw(304, "2027-01-05") == "OK"
+  expect status(304) == "DUE {dry_figures} measured=2026-12-02"
+}
+
+fn send_bad_withdrawals() {
+  expect withdraw(399, "2027-01-05") == "ERR no-such-board"
+  expect request("WITHDRAW", 301, morning("2027-01-06") + 1s) == "ERR no-such-reading"
+  expect withdraw(301, "2025-01-06") == "ERR wrong-clock"
+  expect request("WITHDRAW", 301, morning("2027-01-06"), "15.0") == "ERR bad-fields"
+}
+
+fn ask_about_withdrawals_after_a_kill() {
+  scenarios.kill()
+  start([])
+  expect status(301) == "{after_fifth_week} measured=2027-01-06"
+  expect status(302) == "DUE readings=0"
+  expect check(3) == "READY width-change=-0.6 boards=303:READY"
+}
+
+test "the studio goes on to withdraw its mistaken readings" {
+  with_samples(() => {
+    ask_about_boards_and_make_pieces()
+    withdraw_a_nail()
+    withdraw_every_reading()
+    withdraw_in_a_piece()
+    withdraw_the_only_fresh_reading()
+    send_bad_withdrawals()
+    ask_about_withdrawals_after_a_kill()
+  })
+}
+
+test "a late copy of a withdrawn reading is answered by the board's others, and doesn't count" {
+  with_samples(() => {
+    add_board(1, dry_lately)
+    expect withdraw(1, "2027-01-05") == "OK"
+    expect read_board(1, "2027-01-05", "9.0")
+      == "CONFIRM limit=9.6 moisture=8.2 width-change=-0.6 readings=1"
+    expect read_board(1, "2027-01-05", "8.0") == "ERR conflict"
+    expect status(1).ends_with(" readings=1 measured=2027-01-04")
+  })
+}
+
+test "if the board has no others, that copy is answered as a board with no readings is" {
+  room = each("dry-room", "shed")
+  with_samples(() => {
+    add_board(1, [("2027-01-05", "9.0")], room)
+    expect withdraw(1, "2027-01-05") == "OK"
+    expect read_board(1, "2027-01-05", "9.0") == "DUE readings=0"
+    expect read_board(1, "2027-01-06", "9.0").ends_with(" readings=1")
   })
 }

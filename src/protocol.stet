@@ -21,6 +21,7 @@ pub type Request = change(Change) | question(Question)
 pub type Change =
   | describe(BoardNumber, Description)
   | measure(BoardNumber, Reading, destination: Name)
+  | withdraw(BoardNumber, at: Moment)
   | plan(PieceNumber, Piece)
 
 pub type Question =
@@ -32,7 +33,7 @@ pub type Question =
 // that answered each other's errors would never stop.
 pub fn request_words(datagram: [u8]) -> List<Str>? {
   words = (try datagram.utf8()).words().list()
-  if words is ["BOARD" | "READ" | "PIECE" | "STATUS" | "CHECK" | "STOCK", ..] {
+  if words is ["BOARD" | "READ" | "WITHDRAW" | "PIECE" | "STATUS" | "CHECK" | "STOCK", ..] {
     words
   } else {
     none
@@ -72,6 +73,7 @@ fn parse_change(words: [Str]) -> Change fails Refusal {
       },
       name(destination),
     )
+    ["WITHDRAW", number, at] => :withdraw(board_number(number), moment(at))
     ["PIECE", number, at, destination, list] => :plan(piece_number(number), Piece {
       at: moment(at),
       destination: name(destination),

@@ -38,6 +38,13 @@ test "a bad reading is refused with the field that's at fault" {
   expect parse_line("{head} 18 25 Madrid") fails :bad_name
 }
 
+test "a bad withdrawal is refused with the field that's at fault" {
+  at = "2027-01-09T10:00:00Z"
+  expect parse_line("WITHDRAW 17 {each("", "{at} 15.0")}") fails :bad_fields
+  expect parse_line("WITHDRAW {each("-1", "x", "1000000000")} {at}") fails :bad_board
+  expect parse_line("WITHDRAW 17 2027-01-09") fails :bad_time
+}
+
 test "a piece's boards are read in any order, and it may have up to 32 or none" {
   most = List.filled_by(32, n => BoardNumber(n))
   (list, expected) = each<(Text, List<BoardNumber>)>(

@@ -14,7 +14,7 @@ import ./units { Millimeters, Moisture, Name, Percent }
 // All that's known about a board, with its names looked up in the tables.
 pub data Facts {
   board: Board,
-  history: List<Reading>,  // Oldest first.
+  history: List<Reading>,  // Oldest first, without those that were withdrawn.
   candidates: List<Species>,
   room: Room,
   destination: Destination,
@@ -33,12 +33,12 @@ pub type Verdict =
 pub data Report {
   verdict: Verdict,
   limit: Percent,  // The most moisture that the board may have.
-  readings: Size,  // How many the board has had.
+  readings: Size,  // How many the board has, apart from those that were withdrawn.
   moisture: Span<Moisture>,
   width_change: Span<Millimeters>,  // From this reading until it has settled at its destination.
 }
 
-// The reading has to be in the history already.
+// The verdict goes by the history alone, which has the reading unless that has been withdrawn.
 pub fn of(reading: Reading, facts: Facts) -> Report {
   spec limit = facts.destination.settles_at + 2
   spec is_ready = readiness.has_two_dry_visits(facts.history, facts.candidates, limit)

@@ -1039,3 +1039,105 @@ test "if the board has no others, that copy is answered as a board with no readi
     expect read_board(1, "2027-01-06", "9.0").ends_with(" readings=1")
   })
 }
+
+test "WITHDRAW is refused for its clock, its board and then its reading, and isn't remembered" {
+  with_samples(() => {
+    expect request("WITHDRAW", 1, today() + each(11m, day * -367)) == "ERR wrong-clock"
+    expect withdraw(1, "2027-01-05") == "ERR no-such-board"
+    add_board(1, [("2027-01-04", "9.0")])
+    add_board(2, dry_lately)
+    expect withdraw(1, "2027-01-05") == "ERR no-such-reading"
+    expect read_board(1, "2027-01-05", "9.0") == "READY {dry_figures}"
+    expect stock(0) == "FREE 1,2"
+  })
+}
+
+test "a reading can be withdrawn while its board's room or candidate isn't in the tables" {
+  with_samples(() => {
+    add_board(1, dry_lately, room: "loft")
+    add_board(2, dry_lately, species: "ipe,jatoba")
+    scenarios.write_file("tables/species.csv", "{species_header}jatoba,0.75,23,4.5,8.5\n")
+    scenarios.write_file("tables/corrections.csv", "species,reading,moisture\njatoba,9,8.2\n")
+    replace_table("rooms.csv", rooms_without_loft)
+    for number in [1, 2] {
+      expect withdraw(number, "2027-01-04") == "OK"
+      move_board(number, today(), "dry-room")
+      expect status(number).starts_with("CONFIRM ")
+    }
+  })
+}
+
+// How wet a board read each week, and whether that was a mistake. Only level 0 is dry.
+type Weeks = List<(Level, Bool)> where it.size <= 6
+type Level = Int where 0 <= it <= 5
+
+test "a board is answered as its twin is, which never had the withdrawn readings" (weeks: Weeks) {
+  with_samples(() => {
+    for number in [1, 2] { add_board(number, [], species: "ipe,jatoba") }
+    times = List.filled_by(weeks.size, i => today() - day * 7 * (weeks.size - i))
+    for i, (level, is_mistaken) in weeks {
+      fields = "{9 + 3 * level} 20 brasilia"
+      _ = request("READ", 1, times[i], fields)
+      if not is_mistaken { _ = request("READ", 2, times[i], fields) }
+    }
+
+    for i, (_, is_mistaken) in weeks {
+      if is_mistaken { expect request("WITHDRAW", 1, times[i]) == "OK" }
+    }
+
+    expect status(1) == status(2)
+    expect stock(0)[..] is "FREE -" | "FREE 1,2"
+    expect read_board(1, "2027-01-08", "12.0") == read_board(2, "2027-01-08", "12.0")
+  })
+}
+
+test "a reading stays withdrawn when copies of it and of its withdrawal arrive together" {
+  with_samples(() => {
+    add_board(1, [("2027-01-04", "9.0"), ("2027-01-05", "9.0"), ("2027-01-06", "30.0")])
+    for i in 0..4 { udp_connect_to("meter-{i}", server_port) }
+
+    replies = simulate(only: [], () => tasks.map_index(4, i => if i < 2 {
+      read_board(1, "2027-01-06", "30.0", "meter-{i}")
+    } else {
+      withdraw(1, "2027-01-06", "meter-{i}")
+    }))
+
+    expect replies[2] == "OK" and replies[3] == "OK"
+    expect status(1) == "READY {dry_figures} measured=2027-01-05"
+  })
+}
+
+test "a withdrawal that races its reading takes effect just if it gets OK" {
+  with_samples(() => {
+    add_board(1, [])
+    udp_connect_to("other", server_port)
+
+    replies = simulate(only: [], () => tasks.map_index(2, i => if i == 0 {
+      read_board(1, "2027-01-05", "9.0")
+    } else {
+      withdraw(1, "2027-01-05", "other")
+    }))
+
+    expect replies[0].starts_with("CONFIRM ")
+    if replies[1] == "OK" {
+      expect status(1) == "DUE readings=0"
+    } else {
+      expect replies[1] == "ERR no-such-reading" and status(1).starts_with("CONFIRM ")
+    }
+  })
+}
+
+test "whatever fails, a withdrawal that got OK is kept, and one can be sent again" {
+  with_samples(() => {
+    add_board(1, dry_lately)
+    reply = simulate(() => send("WITHDRAW 1 {morning("2027-01-05")}"))
+
+    udp_connect_to("other", server_port)
+    if not reply.ends_with(" OK\n") { expect withdraw(1, "2027-01-05", "other") == "OK" }
+
+    power_loss()
+    start([])
+    expect read_board(1, "2027-01-05", "9.0", "other")
+      == "CONFIRM limit=9.6 moisture=8.2 width-change=-0.6 readings=1"
+  })
+}

@@ -1,7 +1,7 @@
 #!/usr/bin/env python3
-"""Fills the built server with boards, readings and pieces, and times the largest questions.
+"""Fills the built server with boards, readings, pieces and withdrawals, and times the largest questions.
 
-It takes about two minutes, so `stet test --scripts` leaves it out. After `stet build`, run:
+It takes about three minutes, so `stet test --scripts` leaves it out. After `stet build`, run:
 
     top=$PWD; (cd "$(mktemp -d)" && PROGRAM=$top/tmp/main PORT=9000 "$top/slow/full_server.py")
 """
@@ -138,6 +138,18 @@ def measure_during_stock():
         assert answer_on(office).startswith("FREE ")
 
 
+def withdraw_every_reading():
+    withdrawals = [request("WITHDRAW", n, age) for n, age, _ in readings()]
+    send_all(withdrawals[:MAX_READINGS])
+
+
+def ask_without_readings():
+    assert ask_in_time("WITHDRAW", LONGEST[0], 0) == "OK"
+    assert ask_in_time("STATUS", LONGEST[0], 0, "brasilia") == "DUE readings=0"
+    assert ask_in_time("CHECK", 0, 0) == "DUE boards=" + ",".join(f"{n}:DUE" for n in LONGEST)
+    assert ask_in_time("STOCK", 0, 0, "brasilia") == "FREE -"
+
+
 Path("tables").mkdir()
 for name, lines in TABLES.items():
     Path(f"tables/{name}.csv").write_text("\n".join(lines) + "\n")
@@ -149,3 +161,7 @@ with server_running():
 with server_running():
     ask_largest_questions()
     measure_during_stock()
+    withdraw_every_reading()
+
+with server_running():
+    ask_without_readings()

@@ -1,5 +1,5 @@
 #!/usr/bin/env python3
-"""Tries the built server over a real socket: the largest inputs, damaged requests and a kill.
+"""Tries the built server over a real socket: the largest inputs, damaged requests and kills.
 
 The test runner starts this in an empty folder, and sets PROGRAM and PORT.
 """
@@ -107,11 +107,22 @@ def plan_largest_piece(last_answer):
     return answer
 
 
+def withdraw_all(indexes):
+    for at in range(0, len(indexes), 50):
+        answers = ask_all([f"WITHDRAW 1 {stamp(index * 3_000)}" for index in indexes[at : at + 50]])
+        assert set(answers) == {"OK"}, answers
+
+
 def send_damaged_requests():
     """Each request gets a reply, whatever has happened to its fields."""
     board = f"BOARD 2 {stamp(0)} {CANDIDATES[0]} 200 flat dry-room"
     assert ask(board) == "OK"
+
+    # Three damaged characters can't turn this number into 1, whose readings have to stay.
+    assert ask(f"BOARD 2222 {stamp(0)} {CANDIDATES[0]} 200 flat dry-room") == "OK"
+    assert ask(f"READ 2222 {stamp(0)} 18.5 25.0 brasilia").endswith(" readings=1")
     others = [
+        f"WITHDRAW 2222 {stamp(0)}",
         f"PIECE 2 {stamp(0)} brasilia 2,1",
         f"STATUS 2 {stamp(0)} brasilia",
         f"CHECK 2 {stamp(0)}",
@@ -130,6 +141,12 @@ def send_damaged_requests():
             assert meter.recv(2_000).endswith(b"\n")
 
 
+def kill_and_start(server):
+    server.kill()
+    server.wait()
+    return start()
+
+
 random.seed(1)
 write_tables()
 server = start()
@@ -139,12 +156,19 @@ try:
     checked = plan_largest_piece(last_answer)
     send_damaged_requests()
 
-    server.kill()
-    server.wait()
-    server = start()
+    server = kill_and_start(server)
     wait_until_listening(server)
     assert ask(reading(MAX_READINGS - 1)) == last_answer, "the kill changed a board's history"
     assert ask(f"CHECK 999999999 {stamp(0)}") == checked, "the kill changed a piece"
+
+    withdraw_all(range(0, MAX_READINGS, 2))
+    halved = ask(reading(MAX_READINGS - 1))
+    assert halved.startswith("DRYING ready=") and halved.endswith(" readings=5000"), halved
+    withdraw_all(range(MAX_READINGS))
+
+    server = kill_and_start(server)
+    wait_until_listening(server)
+    assert ask(reading(MAX_READINGS - 1)) == "DUE readings=0", "the kill undid a withdrawal"
 
     server.terminate()
     assert server.wait(20) == 0, "the server didn't stop cleanly"

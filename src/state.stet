@@ -230,7 +230,22 @@ pub fn State.history(self, number: BoardNumber) -> List<Reading> {
 
   prove every row in rows { row.0.0 == number }
   prove every row in rows { @readings.row(row.0) == row.1 }
-  rows.filter(row => not @withdrawals.has(row.0)).map(row => row.1)
+
+  // Most boards have none withdrawn, and this spares them a lookup for each reading.
+  if @withdrawals.count_under(number) == 0 { return rows.map(row => row.1) }
+
+  counted = rows.filter(row => not @withdrawals.has(row.0))
+  prove every at: Moment {
+    if @readings.row((number, at)) is some(reading) { rows.has(((number, at), reading)) }
+  }
+
+  prove every at: Moment {
+    if @readings.row((number, at)) is some(reading) and not @is_withdrawn(number, at) {
+      counted.has(((number, at), reading))
+    }
+  }
+
+  counted.map(row => row.1)
 }
 
 // These are all of the board's readings that haven't been withdrawn and no others, each once, in

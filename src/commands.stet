@@ -1,4 +1,6 @@
 // Carries out a request on a draft of the State, which is discarded if the request is refused.
+part withdrawn_readings
+
 import ./protocol { Change }
 import ./refusal { Refusal }
 import ./report { Facts }

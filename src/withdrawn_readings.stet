@@ -1,0 +1,40 @@
+// A withdrawn reading has no say in whether its board is ready, or when it will be.
+part of commands
+
+import ./board { Reading }
+import ./status
+
+// Compares a board on two servers. Each may have withdrawn readings that the other never had, or
+// had with other values.
+pub proof fn withdrawn_readings_have_no_say(
+  one: State,
+  other: State,
+  tables: Tables,
+  number: BoardNumber,
+  destination: Name,
+  now: Moment,
+) {
+  require one.is_valid(), other.is_valid()
+  require identical(one.boards.row(number), other.boards.row(number))
+  require every at: Moment { counted(one, number, at) == counted(other, number, at) }
+
+  claim if gather(one, tables, number, destination) returns ours
+      and gather(other, tables, number, destination) returns theirs {
+    identical(ours, theirs) and status.of(ours, now) == status.of(theirs, now)
+  }
+
+  prove identical(one.history(number), other.history(number)) by {
+    same_members_sorted(one.history(number), other.history(number), (a, b) => a.at < b.at)
+  }
+}
+
+// A late copy of a withdrawn reading gets the verdict that any other reading of its board would.
+pub proof fn sent_reading_has_no_say(withdrawn: Reading, another: Reading, facts: Facts) {
+  claim if report.of(withdrawn, facts) returns late and report.of(another, facts) returns usual {
+    late.verdict == usual.verdict
+  }
+}
+
+spec fn counted(state: State, number: BoardNumber, at: Moment) -> Reading? {
+  if state.is_withdrawn(number, at) { none } else { state.readings.row((number, at)) }
+}

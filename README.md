@@ -32,12 +32,13 @@ On 2027-01-09, the answers were:
 ## The protocol
 A request is one datagram of up to 1,200 bytes. Send it again, unchanged, until it's answered.
 
-    BOARD  number time species width cut room
-    READ   number time reading temperature destination
-    PIECE  number time destination boards
-    STATUS number time destination
-    CHECK  number time
-    STOCK  number time destination
+    BOARD    number time species width cut room
+    READ     number time reading temperature destination
+    WITHDRAW number time
+    PIECE    number time destination boards
+    STATUS   number time destination
+    CHECK    number time
+    STOCK    number time destination
 
 | Field | Is |
 |-|-|
@@ -54,12 +55,19 @@ Measurements may have one decimal place. Send BOARD before a board's first readi
 later time to move it or to correct it. A reading that's sent again counts once, even with another
 destination.
 
+WITHDRAW takes back a mistaken reading, such as one on a nail or under the wrong number. Its time is
+that reading's, in any time zone. From then on, every answer goes by the board's other readings, and
+there's no undoing it. A late copy of the reading doesn't bring it back. It's answered by the others,
+with its own `moisture` and `width-change`, or by just `DUE readings=0` if there are none. To replace
+the reading, measure again.
+
 PIECE promises boards to a piece of furniture. Pieces have their own numbers. Each board has to be
 described already, and can only be in one piece. A PIECE with a later time replaces the piece whole,
 and frees the boards that it leaves out.
 
 A reply repeats the number and the time, and nothing else of its request, so don't wait for two that
-share both. BOARD and PIECE are answered by `OK`, and READ by the first of these that applies:
+share both, as a READ and its WITHDRAW do. BOARD, WITHDRAW and PIECE are answered by `OK`, and READ by
+the first of these that applies:
 
 | Answer | Means |
 |-|-|
@@ -74,13 +82,14 @@ A visit is a reading and any in the 12 hours before it. Its time is that of its 
 
 After the answer come `limit`, the most moisture that the destination allows, in percent;
 `moisture`, this reading corrected; `width-change`, in mm from this reading until it settles at the
-destination; and `readings`, how many the board has had. Where candidates differ, a value is a range,
-`low..high`.
+destination; and `readings`, how many the board has had, less those withdrawn. Where candidates
+differ, a value is a range, `low..high`.
 
 `RETRY` means that saving failed or the server is stopping, so send the request again. `ERR word`
 means that it was refused and changed nothing. The word is `bad-…` for a malformed field, `no-such-…`
-for an unknown board, piece or name, `wrong-clock`, `conflict` if something else was sent with that
-time, `superseded` if a later BOARD or PIECE was, `taken` if a board is in another piece, or `full`.
+for an unknown board, reading, piece or name, `wrong-clock`, `conflict` if something else was sent
+with that time, `superseded` if a later BOARD or PIECE was, `taken` if a board is in another piece, or
+`full`.
 
 ## Asking without measuring
 A question changes nothing. It goes by all that's saved, and measures ages by the server's clock.
@@ -137,8 +146,8 @@ Now it can be glued up. Leave a finished piece as it is, or its boards would go 
   date away or move it far. Take 26.0 on November 1, and about 17.2 daily from December 27. The date
   is April 1 until the first visit is 61 days old. Then 17.0 gets July 20, and 17.2 MEASURE-AGAIN.
 - A date is an estimate, and early on it may be months off. Only READY says that a board is dry.
-- A pin on a nail reads too wet, and can give STALLED. Measure another spot 12 hours or more later,
-  since a visit counts by its wettest reading.
+- A pin on a nail reads too wet, and can give STALLED. A visit counts by its wettest reading, so take
+  that one back, as in `WITHDRAW 301 2027-01-05T09:00:00Z`, and measure another spot.
 - A board that got wet again can also give STALLED, while it dries back to where it was.
 
 ## The tables
@@ -149,8 +158,8 @@ They're read at startup. Names are made of a-z, 0-9 and hyphens.
 - **rooms.csv** and **destinations.csv** have each place's usual temperature and relative humidity.
 
 ## Backing up
-All boards, readings and pieces are in the folder that `--data` names, which is `data` here. The
-tables aren't, so keep a copy of those too.
+All boards, readings, withdrawals and pieces are in the folder that `--data` names, which is `data`
+here. The tables aren't, so keep a copy of those too.
 
 **Stop the server before you back up or restore,** by Ctrl-C or SIGTERM, and wait until it has exited.
 A copy that's made while it runs may lack readings, and still open. Start it again as usual afterward.
@@ -168,9 +177,11 @@ the file is damaged, and otherwise keeps the present data as `data-before-…`:
       tar -xzf "$backup"
 
 Whatever was sent after the backup is then missing, so a board that has read wet since could pass for
-dry. Send those requests again. The server can't see these backups, and logs that it knows of none.
+dry, and a reading that was withdrawn since counts again. Send those requests again. The server can't
+see these backups, and logs that it knows of none.
 
-A build from before PIECE won't start on data that has pieces, so going back to one takes a backup.
+A build from before PIECE or WITHDRAW won't start on data that has pieces or withdrawals,
+respectively, so going back to one takes a backup.
 
 ## What's proved
 The proofs begin at a request that has been parsed and tables that have been loaded, and end at the
@@ -179,8 +190,12 @@ panics, which gets no reply. A reading's time is whatever its meter said, so a m
 12 hours slow can make one visit pass for two.
 
 **Which facts an answer goes by**
-- A reading is answered from all of its board's readings and no others, each once and in order of
-  time, with the new one among them.
+- A reading is answered from all of its board's readings that haven't been withdrawn and no others,
+  each once and in order of time. The one that was sent is among them, unless it has been withdrawn.
+  If there are none, the answer is `DUE readings=0`. Questions go by the same readings, and so do the
+  points below on the verdict and the questions.
+- A withdrawn reading has no say. Its board has the verdict, the dates and the STATUS that it would
+  have without it, even in the answer to a copy of that reading.
 - The candidates and the room are that board's own, and the destination is the one that was asked for.
 - `limit` is the one that the verdict went by, 2 points above where wood settles at that destination.
   `readings` is the size of the history that it went by.
@@ -225,7 +240,12 @@ panics, which gets no reply. A reading's time is whatever its meter said, so a m
 - BOARD, READ or PIECE is accepted exactly when its time is in range, its boards and names are known,
   it neither conflicts nor is superseded, it takes no board from another piece, and there's room.
   Then it's saved as it was sent, and no other board, reading or piece changes.
-- Recording a reading that's already there changes nothing. A board has at most one for each time.
+- WITHDRAW is accepted exactly when its time is in range, its board is known and that has had a reading
+  at that time. Then that reading is withdrawn, and no other reading, board or piece changes. No other
+  request withdraws one.
+- Recording a reading that's already there changes nothing, nor does withdrawing one again. A board
+  has at most one for each time.
+- No request undoes a withdrawal, or saves one without its reading.
 - No request changes or removes a reading, or saves one for a board that was never described.
 - No request removes a board, or replaces its description by one that isn't later. Its time of moving
   changes just when its room does.
@@ -233,7 +253,7 @@ panics, which gets no reply. A reading's time is whatever its meter said, so a m
   a piece, or replace it by one that isn't later.
 
 ## What's checked as it runs
-The rules in the last three points are also checked at every change, as is that a reading is saved
+The rules in the last four points are also checked at every change, as is that a reading is saved
 under its own time. A change that broke one wouldn't be saved. The proofs about a history rely on
 that time being right in the data that the server starts with, which isn't checked again at startup.
 
@@ -250,8 +270,10 @@ that time being right in the data that the server starts with, which isn't check
   are written, and that there's no `try` when no room would do. Sending it to the meter that asked.
 - How the answers to questions are written out, apart from whether STATUS begins with READY or DUE,
   and CHECK with READY. That a question is given the server's clock and the latest saved data.
-- That a refused request's changes are discarded, that an answered reading or piece survives a crash
-  or a power failure, and that requests which arrive at the same moment take effect one at a time.
+- That a refused request's changes are discarded, that an answered reading, withdrawal or piece
+  survives a crash or a power failure, and that requests which arrive at the same moment take effect
+  one at a time.
 - That a full server answers STOCK within 5 seconds, and serves readings meanwhile. It took about a
-  quarter of a second in slow/full_server.py, which is run by hand.
+  quarter of a second in slow/full_server.py, which is run by hand, or half with every reading
+  withdrawn.
 - The commands for backing up and restoring, which a test takes from this page.

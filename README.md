@@ -184,26 +184,32 @@ A build from before PIECE or WITHDRAW won't start on data that has pieces or wit
 respectively, so going back to one takes a backup.
 
 ## What's proved
-The proofs begin at a request that has been parsed and tables that have been loaded, and end at the
-text of the answer. They take the store to work as documented, and say nothing of a request that
-panics, which gets no reply. A reading's time is whatever its meter said, so a meter whose clock is
-12 hours slow can make one visit pass for two.
+The rules below are proved, within these limits:
+- **Most of the physics is only tested.** That's a reading's corrected moisture, the moisture at which
+  wood settles, and each candidate's date or stall. The proofs cover what's decided from those figures.
+  A reading is "dry" if its corrected moisture is at most `limit`, and otherwise "too wet".
+- **Times are the meters' own.** "Newest" goes by them. So a slow clock can make one visit pass for
+  two, or a fresh wet reading pass for an old one, which leaves its board READY.
+- **Reading a request is only tested, and so is most of writing a reply.** What an answer should say
+  is proved, but not how its dates, ranges and lists of boards are written out.
+- **Saving is taken to work.** The proofs say nothing of a request that gets `RETRY`, or of one that
+  panics and gets no reply.
 
 **Which facts an answer goes by**
-- A reading is answered from all of its board's readings that haven't been withdrawn and no others,
-  each once and in order of time. The one that was sent is among them, unless it has been withdrawn.
-  If there are none, the answer is `DUE readings=0`. Questions go by the same readings, and so do the
-  points below on the verdict and the questions.
+- Every answer about a board goes by its history: all of its readings that haven't been withdrawn and
+  no others, each once and in order of time. The rules on verdicts and questions mean just those.
+- READ's own reading is in that history, unless it has been withdrawn. If the history is empty, the
+  answer is `DUE readings=0`.
 - A withdrawn reading has no say. Its board has the verdict, the dates and the STATUS that it would
   have without it, even in the answer to a copy of that reading.
 - The candidates and the room are that board's own, and the destination is the one that was asked for.
 - `limit` is the one that the verdict went by, 2 points above where wood settles at that destination.
   `readings` is the size of the history that it went by.
 
-**The verdict**
-- A board is called ready exactly when it has a reading from 12 hours to 35 days before its newest,
-  and no reading has been too wet, as any candidate, since 12 hours before that one. So one reading
-  is never enough, nor is one fresh visit, and the newest is never too wet.
+**READ's verdict,** which a question may replace by DUE
+- A board is READY exactly when it was dry, as every candidate, at its last two visits, and those are
+  from 12 hours to 35 days apart. So one reading is never enough, nor is one fresh visit, and the
+  newest reading is never too wet.
 - No date is given unless wood in the board's room settles under the limit. If it doesn't, a board
   that isn't ready is always told that it needs a drier room.
 - `try` names the driest room, and that room can dry the board. It's left out only if no room can.
@@ -212,14 +218,14 @@ panics, which gets no reply. A reading's time is whatever its meter said, so a m
 - Any other answer comes from the candidates' curves, which get just the visits since the board last
   changed rooms. No visit counts as drier than any of its readings, even one from before the move.
 - A board gets a date exactly when every candidate has one, and never until it has had two visits in
-  its room that are five days or more apart. It has stalled if any candidate has. Each candidate's
-  date or stall is only tested, as is that closer pairs of visits have no say in it.
+  its room that are five days or more apart. It has stalled if any candidate has. That closer pairs of
+  visits have no say in the date is only tested.
 
 **The figures**
 - The ranges of moisture, width change and date include each candidate's own figure, and each end is
   some candidate's. For a `mixed` board, the width change includes both cuts.
-- A change in width is right to the nearest tenth of a millimeter, if size is linear in moisture
-  below fiber saturation.
+- A board's change in width is worked out to the nearest tenth of a millimeter, taking size to be
+  linear in moisture below fiber saturation. A piece's is the sum of those rounded figures.
 - At 20 °C, a reading that's in a species' corrections gets that row's moisture.
 - Had any readings been higher, at the same times and temperatures, the moisture would be no lower
   and the board would shrink no less. It couldn't gain READY, go from too wet to CONFIRM, or lose
@@ -228,13 +234,14 @@ panics, which gets no reply. A reading's time is whatever its meter said, so a m
 **The questions**
 - A question is answered exactly when its time is in range, and the board, piece and names that it
   needs are known. The code that answers it has no way to change the saved data.
-- STATUS gets the answer and figures of the board's newest reading, with DUE in just the cases above.
+- STATUS gets the answer and figures of the board's newest reading, with DUE in just the cases under
+  "Asking without measuring".
 - No question calls a board READY that READ wouldn't, or whose newest reading is over 35 days old.
   STATUS never gives a date, or a range of them, that has wholly gone by.
 - A piece is READY exactly when it has boards and STATUS calls each of them READY for the piece's
-  destination. Its other answers, its dates and its width change are worked out by the rules above.
+  destination. Its other answers, its dates and its width change follow the rules for CHECK above.
 - STOCK finds just the boards that are in no piece and that STATUS calls READY, lowest first from its
-  number, up to the 51st. Writing out 50 of them and `next` is only tested.
+  number. It skips none, and stops once it has 50 and one more for `next`.
 
 **The saved data**
 - BOARD, READ or PIECE is accepted exactly when its time is in range, its boards and names are known,
@@ -253,9 +260,10 @@ panics, which gets no reply. A reading's time is whatever its meter said, so a m
   a piece, or replace it by one that isn't later.
 
 ## What's checked as it runs
-The rules in the last four points are also checked at every change, as is that a reading is saved
-under its own time. A change that broke one wouldn't be saved. The proofs about a history rely on
-that time being right in the data that the server starts with, which isn't checked again at startup.
+The four rules above that begin with "No request" are also checked at every change, as is that a
+reading is saved under its own time. A change that broke one wouldn't be saved. The proofs about a
+history rely on that time being right in the data that the server starts with, which isn't checked
+again at startup.
 
 ## What's only tested
 - The correction between a table's rows and at other temperatures, the moisture at which wood
@@ -266,10 +274,11 @@ that time being right in the data that the server starts with, which isn't check
   to go right to a tenth, with a meter that's off by up to 0.1.
 - That a higher newest reading never brings a candidate's date forward, or gives it one.
 - Reading the requests and the tables, and which `ERR` word a refusal gets.
-- In a reply's text, the number and time, the words STALLED and MEASURE-AGAIN, how the three ranges
-  are written, and that there's no `try` when no room would do. Sending it to the meter that asked.
+- In a reply's text, the number and time, the words OK, STALLED and MEASURE-AGAIN, how the three
+  ranges are written, and that there's no `try` when no room would do. Sending it to the meter that
+  asked.
 - How the answers to questions are written out, apart from whether STATUS begins with READY or DUE,
-  and CHECK with READY. That a question is given the server's clock and the latest saved data.
+  and CHECK with READY. That a request is given the server's clock and the latest saved data.
 - That a refused request's changes are discarded, that an answered reading, withdrawal or piece
   survives a crash or a power failure, and that requests which arrive at the same moment take effect
   one at a time.

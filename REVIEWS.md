@@ -61,3 +61,54 @@ seen, and could hurt. Boards and readings are as above.
 9. **After a kill, a journal that has lost its end still opens.** With the last byte of its records
    cut off, the 30.0 was gone and the board was READY. Only the log says that bytes were dropped. After
    a clean stop, a cut that loses a reading is refused. Is a line in the log enough?
+
+## 2027-01-09, at 33d17f0
+This looked where the review above didn't, and found no new bug. That review's bug is still open, since
+the backup commands haven't changed. All was tried on the built program, except for gap 10, which took a
+test with a simulated clock.
+
+### What was tried
+- 900 boards with known drying curves, read weekly at 22 to 34 °C. On a true curve, dates from the fifth
+  visit on were at most 8 days off, or 28 with a meter that's off by up to 0.5. For wood that dries ever
+  more slowly, they were up to 47 days early.
+- 1,500 boards of unknown species, each beside a twin for each candidate. Every range covered its twins.
+- Data from three earlier builds, after a stop and after a kill. It all opened. Earlier builds refused
+  data with pieces or withdrawals that they don't know, and left it whole.
+- 600,000 replaced descriptions with eight kills. Memory and disk stayed level, and no other board's or
+  piece's answer changed.
+- README.md's bash meter, IPv6, a port in use, senders that had gone, an empty datagram, two requests in
+  one, a leap second, other time zones for the server, SIGHUP, a 40-second pause and closed output.
+- A backup after a kill, and restoring from an empty file, a file of zeros and a wrong name.
+
+### More known gaps, for the owner to decide
+Each was seen, and could hurt. Boards and readings are as above.
+
+10. **Readings from while the server's clock was fast keep a wet board READY.** The server and the meter
+    were both a year fast, as they would be on one machine, and a board read dry twice. With the clock put
+    right, 30.0 gets READY. STOCK lists the board, and STATUS still says READY 200 days on. WITHDRAW of
+    such a reading gets `wrong-clock`. Should a reading that's dated in the future count?
+11. **A number that's used again inherits what it had.** Board 1 is READY. A new beam is described under
+    that number as `ipe 150 quarter shed`, and gets OK. STATUS gets READY and STOCK lists it, though it was
+    never measured. Likewise, a PIECE under another piece's number gets OK, and puts that piece's boards
+    back in stock. Should replacing have to be asked for?
+12. **A late reply can pass for another question's.** A board at 12.2% is READY for `santos` only. STATUS
+    for `santos` is sent twice, as after a timeout, and then for `brasilia` with the same time. The next
+    reply to arrive is the second READY, with the right number and time. README.md only warns of waiting
+    for two at once. Should a reply repeat its request's word and destination?
+13. **A board can be far too dry, and READY.** Two readings of 7.0 for `santos` get
+    `READY limit=16.2 moisture=6.6 width-change=7.2`. So it will swell by 7.2 mm, while one that would
+    shrink by 4.2 mm in Brasília is held back. Should there be a lower limit too?
+14. **A room that's damper than its table says gets dates for months.** A board in `dry-room` read 26.5,
+    and levelled off week by week at 12.5, which is over the limit. It got DRYING 19 weeks running, as its
+    date slid from 2026-10-14 to 2028-02-07. Should a date that keeps sliding count as a stall?
+15. **A slip in the units is taken at its word.** Two readings of 14.0 at 68, meant as °F, get READY, though
+    at 20 °C that's 12.2%. With the shed's humidity written as `0.8`, a board there gets a date instead of
+    DRIER-ROOM. A rooms.csv that's cut short to end in `dry-room,30,3` also loads. Should such figures be
+    refused?
+16. **A full board stays READY after a wet reading.** A reading every five minutes fills a board in 35 days.
+    A 30.0 then gets `ERR full`, even after a WITHDRAW, while STATUS gets READY and STOCK lists it. Should
+    a board that can't be measured be DUE?
+17. **A failed backup leaves a file that passes the restore's check.** Run in the wrong folder, the backup
+    fails and says so, but leaves a `backup-….tar.gz` of 45 bytes. Restoring that exits with 0 and prints
+    nothing, and the server starts with no boards. The data is still in `data-before-…`. Should the restore
+    first check that the file holds data?

@@ -9,15 +9,17 @@ import shutil
 import signal
 import socket
 import subprocess
+import tempfile
 import time
 from contextlib import contextmanager
 from pathlib import Path
 
 ADDRESS = ("127.0.0.1", int(os.environ["PORT"]))
-BEGAN = int(time.time()) - 10 * 86_400
+BEGAN = int(time.time()) - 3 * 86_400
+TOP = Path.cwd()
 TABLES = {
-    "species": "name,percent_per_degree,fiber_saturation,radial,tangential\nipe,0.75,25,6,8\n",
-    "corrections": "species,reading,moisture\nipe,10,10\n",
+    "species": "name,percent_per_degree,fiber_saturation,radial,tangential\njatoba,0.75,23,4,8\n",
+    "corrections": "species,reading,moisture\njatoba,9,8.2\n",
     "rooms": "name,celsius,humidity\ndry-room,26,33\n",
     "destinations": "name,celsius,humidity\nbrasilia,26,33\n",
 }
@@ -28,8 +30,8 @@ BACK_UP, RESTORE = re.findall(r"(?:^    .*\n)+", section, re.MULTILINE)
 
 
 @contextmanager
-def server_running(stop=signal.SIGTERM):
-    options = ["--listen", "%s:%d" % ADDRESS, "--tables", "tables", "--data", "data"]
+def server_running(data="data", stop=signal.SIGTERM):
+    options = ["--listen", "%s:%d" % ADDRESS, "--tables", TOP / "tables", "--data", data]
     server = subprocess.Popen([os.environ["PROGRAM"], *options], stdout=subprocess.PIPE, text=True)
     try:
         assert server.stdout.readline().startswith("listening on "), "the server didn't start"
@@ -40,7 +42,7 @@ def server_running(stop=signal.SIGTERM):
         server.kill()
 
 
-def ask(command, day, fields):
+def ask(command, day, fields=""):
     at = time.strftime("%Y-%m-%dT%H:%M:%SZ", time.gmtime(BEGAN + day * 86_400))
     with socket.socket(type=socket.SOCK_DGRAM) as meter:
         meter.settimeout(30)
@@ -48,8 +50,8 @@ def ask(command, day, fields):
         return meter.recv(2_000).decode().rstrip().split(" ", 2)[2]
 
 
-def measure(day):
-    return ask("READ", day, "8 20 brasilia")
+def measure(day, value="9.0"):
+    return ask("READ", day, f"{value} 20 brasilia")
 
 
 def succeeds(commands, backup=""):
@@ -57,37 +59,101 @@ def succeeds(commands, backup=""):
     return shell.returncode == 0
 
 
+def enter_new_folder():
+    os.chdir(tempfile.mkdtemp(dir=TOP))
+
+
+def add_wet_board():
+    with server_running():
+        assert ask("BOARD", 0, "jatoba 240 flat dry-room") == "OK"
+        for day, value in enumerate(["9.0", "9.0", "30.0"]):
+            measure(day, value)
+
+
+def withdraw_wet_reading():
+    with server_running():
+        assert ask("WITHDRAW", 2) == "OK"
+
+
+def expect_status(word, readings, data="data"):
+    with server_running(data):
+        status = ask("STATUS", 0, "brasilia")
+    assert status.startswith(f"{word} ") and f" readings={readings} " in status, status
+
+
+def back_up():
+    assert succeeds(BACK_UP)
+    [backup] = Path().glob("backup-*.tar.gz")
+    return backup
+
+
+def link_data_to(target):
+    Path(target).mkdir(parents=True)
+    Path("data").symlink_to(target)
+
+
+def restore_a_plain_folder():
+    enter_new_folder()
+    with server_running(stop=signal.SIGINT):
+        assert ask("BOARD", 0, "jatoba 240 flat dry-room") == "OK"
+        measure(0)
+        backed_up = measure(1)
+        assert backed_up.startswith("READY ") and backed_up.endswith(" readings=2"), backed_up
+
+    backup = back_up()
+    with server_running():
+        assert measure(2).endswith(" readings=3")
+
+    Path("cut-short.tar.gz").write_bytes(backup.read_bytes()[:-20])
+    assert not succeeds(RESTORE, "cut-short.tar.gz")
+    with server_running():
+        assert measure(1).endswith(" readings=3"), "a damaged backup changed the data"
+
+    assert succeeds(RESTORE, backup)
+    with server_running():
+        assert measure(1) == backed_up, "the restored data isn't what was backed up"
+
+    [set_aside] = Path().glob("data-before-*")
+    shutil.rmtree("data")
+    set_aside.rename("data")
+    with server_running():
+        assert measure(1).endswith(" readings=3"), "the data from before the restore wasn't kept"
+
+    shutil.rmtree("data")
+    assert succeeds(RESTORE, backup)
+    with server_running():
+        assert measure(1) == backed_up, "a lost folder wasn't restored"
+
+
+def restore_after_losing_a_linked_disk(is_mount_point_left):
+    enter_new_folder()
+    link_data_to("disk")
+    add_wet_board()
+    backup = back_up()
+    shutil.rmtree("disk")
+    if is_mount_point_left:
+        Path("disk").mkdir()
+    assert succeeds(RESTORE, backup)
+    expect_status("MEASURE-AGAIN", 3)
+
+
+def restore_over_linked_data():
+    enter_new_folder()
+    link_data_to("disk")
+    add_wet_board()
+    backup = back_up()
+    withdraw_wet_reading()
+    assert succeeds(RESTORE, backup)
+    expect_status("MEASURE-AGAIN", 3)
+    [kept_apart] = Path().glob("data-before-*")
+    expect_status("READY", 2, kept_apart)
+
+
 Path("tables").mkdir()
 for name, contents in TABLES.items():
     Path(f"tables/{name}.csv").write_text(contents)
 
-with server_running(stop=signal.SIGINT):
-    assert ask("BOARD", 0, "ipe 200 flat dry-room") == "OK"
-    measure(0)
-    backed_up = measure(1)
-    assert backed_up.startswith("READY ") and backed_up.endswith(" readings=2"), backed_up
-
-assert succeeds(BACK_UP)
-[backup] = Path().glob("backup-*.tar.gz")
-with server_running():
-    assert measure(2).endswith(" readings=3")
-
-Path("cut-short.tar.gz").write_bytes(backup.read_bytes()[:-20])
-assert not succeeds(RESTORE, "cut-short.tar.gz")
-with server_running():
-    assert measure(1).endswith(" readings=3"), "a damaged backup changed the data"
-
-assert succeeds(RESTORE, backup)
-with server_running():
-    assert measure(1) == backed_up, "the restored data isn't what was backed up"
-
-[set_aside] = Path().glob("data-before-*")
-shutil.rmtree("data")
-set_aside.rename("data")
-with server_running():
-    assert measure(1).endswith(" readings=3"), "the data from before the restore wasn't kept"
-
-shutil.rmtree("data")
-assert succeeds(RESTORE, backup)
-with server_running():
-    assert measure(1) == backed_up, "a lost folder wasn't restored"
+restore_a_plain_folder()
+restore_after_losing_a_linked_disk(is_mount_point_left=True)
+restore_after_losing_a_linked_disk(is_mount_point_left=False)
+restore_over_linked_data()

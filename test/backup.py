@@ -12,6 +12,7 @@ import subprocess
 import tempfile
 import time
 from contextlib import contextmanager
+from itertools import product
 from pathlib import Path
 
 ADDRESS = ("127.0.0.1", int(os.environ["PORT"]))
@@ -149,6 +150,65 @@ def restore_over_linked_data():
     expect_status("READY", 2, kept_apart)
 
 
+def files_in(folder):
+    return {path.name: path.read_bytes() for path in Path(folder).iterdir()}
+
+
+def link_data_twice():
+    Path("mounts/disk").mkdir(parents=True)
+    Path("current").symlink_to("mounts")
+    Path("shortcut").symlink_to("current/disk/")
+    Path("data").symlink_to("shortcut")
+
+
+def empty(folder):
+    shutil.rmtree(folder)
+    folder.mkdir()
+
+
+def change_machines(folder):
+    shutil.rmtree(folder)
+    enter_new_folder()
+
+
+# The ways in which `data` can lead to the server's files.
+LAYOUTS = {
+    "folder": lambda: None,
+    "relative link": lambda: link_data_to("other disk/boards"),
+    "absolute link": lambda: link_data_to(Path(tempfile.mkdtemp(dir=TOP)) / "boards"),
+    "link to a link": link_data_twice,
+}
+
+# What may happen to the folder that has those files, once they've been backed up.
+FATES = {
+    "changed": lambda _: withdraw_wet_reading(),
+    "damaged": lambda folder: (folder / "state.0").write_text("damaged"),
+    "emptied": empty,
+    "removed": shutil.rmtree,
+    "lost with its machine": change_machines,
+}
+
+
+def restore_just_what_the_server_held(layout, fate):
+    print(f"data is a {layout}, and is {fate}", flush=True)
+    enter_new_folder()
+    LAYOUTS[layout]()
+    add_wet_board()
+    held = files_in("data")
+    backup = back_up().resolve()
+    assert files_in("data") == held, "the backup changed the data"
+
+    FATES[fate](Path("data").resolve())
+    replaced = files_in("data") if Path("data").exists() else {}
+    assert succeeds(RESTORE, backup)
+    assert files_in("data") == held, "the restored data isn't what was backed up"
+
+    expect_status("MEASURE-AGAIN", 3)
+    if replaced:
+        [kept_apart] = Path().glob("data-before-*")
+        assert files_in(kept_apart) == replaced, "the data from before wasn't kept apart"
+
+
 Path("tables").mkdir()
 for name, contents in TABLES.items():
     Path(f"tables/{name}.csv").write_text(contents)
@@ -157,3 +217,5 @@ restore_a_plain_folder()
 restore_after_losing_a_linked_disk(is_mount_point_left=True)
 restore_after_losing_a_linked_disk(is_mount_point_left=False)
 restore_over_linked_data()
+for layout, fate in product(LAYOUTS, FATES):
+    restore_just_what_the_server_held(layout, fate)

@@ -37,6 +37,7 @@ Where a rule judges a board by its readings or visits, it means those that haven
     sent again.
 15. Withdrawing a reading changes no other reading, and no board or piece.
 16. A withdrawal that got OK is never lost or undone. It's always of a reading that was saved.
+17. A backup that succeeded restores just what the server held, even if `data` was a link.
 
 ## Other rules
 - A board and a time identify a reading, since a board may well read the same twice. So meters need

@@ -167,18 +167,23 @@ A copy that's made while it runs may lack readings, and still open. Start it aga
 To back up, run this in the folder that holds `data`, and then copy the file to another machine:
 
     backup=backup-$(date +%F-%H%M%S).tar.gz
-    tar -czf "$backup" data
+    tar -czhf "$backup" data
 
 To restore, set `backup` to such a file's name, and run this in the same folder. It changes nothing if
 the file is damaged, and otherwise keeps the present data as `data-before-…`:
 
     gzip -t "$backup" &&
-      mkdir -p data && mv data "data-before-$(date +%F-%H%M%S)" &&
+      if [ -e data ] || [ -L data ]; then mv data "data-before-$(date +%F-%H%M%S)"; fi &&
       tar -xzf "$backup"
 
-Whatever was sent after the backup is then missing, so a board that has read wet since could pass for
-dry, and a reading that was withdrawn since counts again. Send those requests again. The server can't
-see these backups, and logs that it knows of none.
+**The restored data lies in a plain folder `data`, in the folder where you ran this,** even if `data`
+was a link to another disk. That link is then `data-before-…`, and what it leads to is left as it was.
+To use the other disk again, move `data` to a new folder there, and link `data` to that, before you
+start the server.
+
+Whatever was sent after the backup is missing from it, so a board that has read wet since could pass
+for dry, and a reading that was withdrawn since counts again. Send those requests again. The server
+can't see these backups, and logs that it knows of none.
 
 A build from before PIECE or WITHDRAW won't start on data that has pieces or withdrawals,
 respectively, so going back to one takes a backup.

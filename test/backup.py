@@ -190,7 +190,7 @@ FATES = {
 
 
 def restore_just_what_the_server_held(layout, fate):
-    print(f"data is a {layout}, and is {fate}", flush=True)
+    print(f"Trying: {layout}, {fate}", flush=True)
     enter_new_folder()
     LAYOUTS[layout]()
     add_wet_board()

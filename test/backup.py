@@ -9,6 +9,7 @@ import shutil
 import signal
 import socket
 import subprocess
+import tarfile
 import tempfile
 import time
 from contextlib import contextmanager
@@ -56,7 +57,9 @@ def measure(day, value="9.0"):
 
 
 def succeeds(commands, backup=""):
-    shell = subprocess.run(["bash", "-c", commands], env={**os.environ, "backup": str(backup)})
+    environment = {**os.environ, "backup": str(backup)}
+    shell = subprocess.run(["bash", "-c", commands], env=environment, capture_output=True)
+    assert shell.returncode == 0 or shell.stderr, "it failed without saying why"
     return shell.returncode == 0
 
 
@@ -150,6 +153,34 @@ def restore_over_linked_data():
     expect_status("READY", 2, kept_apart)
 
 
+def back_up_in_the_wrong_folder():
+    enter_new_folder()
+    assert not succeeds(BACK_UP)
+    assert not list(Path().glob("backup-*")), "a failed backup left a file"
+
+
+def archive_of(*paths):
+    archive = Path(tempfile.mkdtemp(dir=TOP)) / "backup.tar.gz"
+    with tarfile.open(archive, "w:gz") as packed:
+        for path in paths:
+            packed.add(path)
+    return archive
+
+
+def restore_archives_without_data():
+    enter_new_folder()
+    Path("data").mkdir()
+    archives = [archive_of(), archive_of("data")]
+
+    enter_new_folder()
+    link_data_to(Path("disk").resolve())
+    add_wet_board()
+    for archive in archives + [archive_of("data")]:
+        assert not succeeds(RESTORE, archive), "an archive without data was restored"
+        assert not list(Path().glob("data-before-*"))
+        expect_status("MEASURE-AGAIN", 3)
+
+
 def files_in(folder):
     return {path.name: path.read_bytes() for path in Path(folder).iterdir()}
 
@@ -217,5 +248,7 @@ restore_a_plain_folder()
 restore_after_losing_a_linked_disk(is_mount_point_left=True)
 restore_after_losing_a_linked_disk(is_mount_point_left=False)
 restore_over_linked_data()
+back_up_in_the_wrong_folder()
+restore_archives_without_data()
 for layout, fate in product(LAYOUTS, FATES):
     restore_just_what_the_server_held(layout, fate)

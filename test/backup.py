@@ -13,7 +13,7 @@ import tarfile
 import tempfile
 import time
 from contextlib import contextmanager
-from itertools import product
+from itertools import count, product
 from pathlib import Path
 
 ADDRESS = ("127.0.0.1", int(os.environ["PORT"]))
@@ -56,10 +56,22 @@ def measure(day, value="9.0"):
     return ask("READ", day, f"{value} 20 brasilia")
 
 
+def all_that_is_here():
+    """Returns what each file holds and where each link leads, and names each folder."""
+    return {
+        path: path.readlink() if path.is_symlink() else path.is_file() and path.read_bytes()
+        for path in Path().rglob("*")
+    }
+
+
 def succeeds(commands, backup=""):
+    """If they don't, they have to say why, and leave everything as it was."""
+    before = all_that_is_here()
     environment = {**os.environ, "backup": str(backup)}
     shell = subprocess.run(["bash", "-c", commands], env=environment, capture_output=True)
-    assert shell.returncode == 0 or shell.stderr, "it failed without saying why"
+    if shell.returncode != 0:
+        assert shell.stderr, "it failed without saying why"
+        assert all_that_is_here() == before, "it failed, but changed something"
     return shell.returncode == 0
 
 
@@ -240,6 +252,107 @@ def restore_just_what_the_server_held(layout, fate):
         assert files_in(kept_apart) == replaced, "the data from before wasn't kept apart"
 
 
+# The server saves its data in these two files, and writes to each by turns.
+JOURNAL = [Path("data/state.0"), Path("data/state.1")]
+
+
+def move_behind_links(paths):
+    for path in paths:
+        path.symlink_to(path.rename(path.with_name("moved-" + path.name)).resolve())
+
+
+def replace_journal(make):
+    for path in JOURNAL:
+        path.unlink()
+        make(path)
+
+
+def longer_file():
+    return max(JOURNAL, key=lambda path: path.stat().st_size)
+
+
+# The ways in which `data` can come to hold no data.
+LOSSES = {
+    "removed": lambda: shutil.rmtree("data"),
+    "emptied": lambda: empty(Path("data")),
+    "link to nowhere": lambda: (shutil.rmtree("data"), Path("data").symlink_to("nowhere")),
+    "plain file": lambda: (shutil.rmtree("data"), Path("data").write_text("notes")),
+    "no journal": lambda: replace_journal(lambda _: None),
+    "empty journal": lambda: replace_journal(Path.touch),
+    "folders for a journal": lambda: replace_journal(Path.mkdir),
+    "the wrong half of the journal": lambda: longer_file().unlink(),
+}
+
+# These lead to the data, but an archive of the links themselves doesn't hold it.
+LINKS = {
+    "link to the folder": lambda: move_behind_links([Path("data")]),
+    "links to the journal": lambda: move_behind_links(JOURNAL),
+}
+
+
+def refuse_what_holds_no_data(loss):
+    print(f"Trying: {loss}", flush=True)
+    enter_new_folder()
+    add_wet_board()
+    (LOSSES | LINKS)[loss]()
+    assert succeeds(BACK_UP) == (loss in LINKS), "a backup has to succeed just if there is data"
+    archive = archive_of(*filter(os.path.lexists, ["data"]))
+
+    enter_new_folder()
+    assert not succeeds(RESTORE, archive), "an archive without data was restored"
+    add_wet_board()
+    assert not succeeds(RESTORE, archive), "an archive without data was restored"
+
+
+def restore_what_a_kill_left():
+    """A server that's killed as it turns to its other file may leave that empty."""
+    enter_new_folder()
+    add_wet_board()
+    [idle] = set(JOURNAL) - {longer_file()}
+    idle.write_bytes(b"")
+
+    # The first is a backup as README.md used to make them.
+    for backup in [archive_of("data"), back_up()]:
+        withdraw_wet_reading()
+        assert succeeds(RESTORE, backup)
+        expect_status("MEASURE-AGAIN", 3)
+    assert len(list(Path().glob("data-before-*"))) == 2, "two restores shared a folder"
+
+
+def with_broken(program, call, commands):
+    """Has that call of the program fail. A failing tar does its work first, as if on a full disk."""
+    work = 'command tar "$@"' if program == "tar" else ":"
+    return f"""
+        calls=0
+        {program}() {{
+          if [ $((calls += 1)) != {call} ]; then command {program} "$@"; return; fi
+          {work}; touch "{TOP}/broke"; echo "{program} is broken" >&2; return 1
+        }}
+        {commands}"""
+
+
+def break_each_call(program, commands, backup=""):
+    """The commands have to fail whichever call does, and then succeed once none does."""
+    for call in count(1):
+        (TOP / "broke").unlink(missing_ok=True)
+        has_succeeded = succeeds(with_broken(program, call, commands), backup)
+        assert has_succeeded != (TOP / "broke").exists(), "a failure went unnoticed"
+        if has_succeeded:
+            return
+
+
+def fail_at_any_step(layout, program):
+    print(f"Trying: {layout}, broken {program}", flush=True)
+    enter_new_folder()
+    LAYOUTS[layout]()
+    add_wet_board()
+    break_each_call(program, BACK_UP)
+    [backup] = Path().glob("backup-*")
+    withdraw_wet_reading()
+    break_each_call(program, RESTORE, backup)
+    expect_status("MEASURE-AGAIN", 3)
+
+
 Path("tables").mkdir()
 for name, contents in TABLES.items():
     Path(f"tables/{name}.csv").write_text(contents)
@@ -252,3 +365,8 @@ back_up_in_the_wrong_folder()
 restore_archives_without_data()
 for layout, fate in product(LAYOUTS, FATES):
     restore_just_what_the_server_held(layout, fate)
+for loss in LOSSES | LINKS:
+    refuse_what_holds_no_data(loss)
+restore_what_a_kill_left()
+for layout, program in product(LAYOUTS, ["gzip", "mktemp", "mv", "tar"]):
+    fail_at_any_step(layout, program)

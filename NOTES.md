@@ -37,7 +37,8 @@ Where a rule judges a board by its readings or visits, it means those that haven
     sent again.
 15. Withdrawing a reading changes no other reading, and no board or piece.
 16. A withdrawal that got OK is never lost or undone. It's always of a reading that was saved.
-17. A backup that succeeded restores just what the server held, even if `data` was a link.
+17. A backup that succeeded restores just what the server held, even if `data` was a link. One that
+    failed leaves nothing named like a backup, and a restore that fails leaves the data as it was.
 
 ## Other rules
 - A board and a time identify a reading, since a board may well read the same twice. So meters need
@@ -96,4 +97,6 @@ Where a rule judges a board by its readings or visits, it means those that haven
   Nothing is ever removed, so a board's number can't be used again, a withdrawn reading or a piece
   without boards still takes room, and anyone who can reach the port can use up that room for good.
   WITHDRAW is never refused as `full`.
+- A folder or a backup holds data if it has both `state.0` and `state.1`, and they aren't both empty.
+  So the backup of a server that has run but has no boards is a good one.
 - A bad table stops the server from starting, with exit code 2.

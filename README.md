@@ -164,17 +164,35 @@ here. The tables aren't, so keep a copy of those too.
 **Stop the server before you back up or restore,** by Ctrl-C or SIGTERM, and wait until it has exited.
 A copy that's made while it runs may lack readings, and still open. Start it again as usual afterward.
 
-To back up, run this in the folder that holds `data`, and then copy the file to another machine:
+To back up, run this in the folder that holds `data`, and then copy the file to another machine. If
+it fails, as when there's no data there, it says why and leaves no file:
 
     backup=backup-$(date +%F-%H%M%S).tar.gz
-    tar -czhf "$backup" data
+    (
+      one=data/state.0 other=data/state.1
+      [ -f "$one" ] && [ -f "$other" ] && { [ -s "$one" ] || [ -s "$other" ]; } ||
+        { echo "No backup was made: $PWD/data holds no data." >&2; exit 1; }
+      new=$(mktemp -d unfinished-XXXXXX) || exit
+      trap 'rm -rf "$new"' EXIT
+      tar -czhf "$new/packed" data && mv "$new/packed" "$backup"
+    )
 
-To restore, set `backup` to such a file's name, and run this in the same folder. It changes nothing if
-the file is damaged, and otherwise keeps the present data as `data-before-…`:
+To restore, set `backup` to such a file's name, and run this in the same folder. It keeps the present
+data as `data-before-…`. If it fails, as when the file is damaged or holds no data, it says why and
+changes nothing:
 
-    gzip -t "$backup" &&
-      if [ -e data ] || [ -L data ]; then mv data "data-before-$(date +%F-%H%M%S)"; fi &&
-      tar -xzf "$backup"
+    (
+      new=$(mktemp -d unfinished-XXXXXX) || exit
+      trap 'rm -rf "$new"' EXIT
+      gzip -t "$backup" && tar -xzf "$backup" -C "$new" || exit
+      one=$new/data/state.0 other=$new/data/state.1
+      [ ! -L "$new/data" ] && [ ! -L "$one" ] && [ ! -L "$other" ] &&
+        [ -f "$one" ] && [ -f "$other" ] && { [ -s "$one" ] || [ -s "$other" ]; } ||
+        { echo "Nothing was restored: $backup holds no data." >&2; exit 1; }
+      before=data-before-$(date +%F-%H%M%S)-${new#*-}
+      if [ -e data ] || [ -L data ]; then mv data "$before" || exit; fi
+      mv "$new/data" data || { mv "$before" data; exit 1; }
+    )
 
 **The restored data lies in a plain folder `data`, in the folder where you ran this,** even if `data`
 was a link to another disk. That link is then `data-before-…`, and what it leads to is left as it was.

@@ -27,12 +27,13 @@ pub fn run(edit state: State, tables: Tables, change: Change, now: Moment) -> Te
         and (old state).boards.row(number) is some(board)
         and tables.knows(board.description)
         and tables.destinations.has(destination)
-        and (old state).may_record(number, reading))
+        and (old state).may_record(number, reading)
+        and not has_future_reading(old state, number, now))
   }
 
   claim if change is :withdraw(number, at) {
     succeeds
-      == (is_timely(at, now)
+      == (now - at <= 24h * 366
         and (old state).boards.row(number) is not none
         and (old state).readings.row((number, at)) is not none)
   }
@@ -173,3 +174,7 @@ pub fn check_clock(at: Moment, now: Moment) fails Refusal {
 }
 
 pub spec fn is_timely(at: Moment, now: Moment) -> Bool { at - now <= 10m and now - at <= 24h * 366 }
+
+pub spec fn has_future_reading(state: State, number: BoardNumber, now: Moment) -> Bool {
+  any at: Moment { state.counts(number, at) and at - now > 10m }
+}

@@ -1,5 +1,5 @@
 // Answers a question from the saved State, which it can't change.
-import ./commands { check_clock, gather, is_timely }
+import ./commands { check_clock, gather, has_future_reading, is_timely }
 import ./piece { Piece }
 import ./protocol { Question }
 import ./refusal { Refusal }
@@ -12,14 +12,14 @@ import ./units { BoardNumber, Name, PieceNumber }
 pub fn answer(state: State, tables: Tables, question: Question, now: Moment) -> Text fails Refusal {
   // Every question that's in order is answered, and no other.
   claim if question is :status(number, at, destination) {
-    succeeds == (is_timely(at, now) and can_look_up(state, tables, number, destination))
+    succeeds == (is_timely(at, now) and can_look_up(state, tables, number, destination, now))
   }
 
   claim if question is :check(number, at) {
     succeeds
       == (is_timely(at, now)
         and state.pieces.row(number) is some(piece)
-        and every it in piece.boards { can_look_up(state, tables, it, piece.destination) })
+        and every it in piece.boards { can_look_up(state, tables, it, piece.destination, now) })
   }
 
   claim if question is :stock(_, at, destination) {
@@ -133,7 +133,8 @@ fn is_free(
 
 fn statuses_in(state: State, tables: Tables, piece: Piece, now: Moment) -> List<Status>
     fails Refusal {
-  claim succeeds == every it in piece.boards { can_look_up(state, tables, it, piece.destination) }
+  claim succeeds
+    == every it in piece.boards { can_look_up(state, tables, it, piece.destination, now) }
   claim if succeeds {
     result.size == piece.boards.size and every i in 0..result.size {
       status_of(state, tables, piece.boards[i], piece.destination, now) returns found
@@ -151,7 +152,7 @@ fn status_of(
   destination: Name,
   now: Moment,
 ) -> Status fails Refusal {
-  claim succeeds == can_look_up(state, tables, number, destination)
+  claim succeeds == can_look_up(state, tables, number, destination, now)
   claim if succeeds {
     gather(state, tables, number, destination) returns facts and result == status.of(facts, now)
   }
@@ -159,10 +160,17 @@ fn status_of(
   status.of(gather(state, tables, number, destination), now)
 }
 
-spec fn can_look_up(state: State, tables: Tables, number: BoardNumber, destination: Name) -> Bool {
+spec fn can_look_up(
+  state: State,
+  tables: Tables,
+  number: BoardNumber,
+  destination: Name,
+  now: Moment,
+) -> Bool {
   state.boards.row(number) is some(board)
     and tables.knows(board.description)
     and tables.destinations.has(destination)
+    and not has_future_reading(state, number, now)
 }
 
 spec fn is_called_ready(
@@ -172,7 +180,9 @@ spec fn is_called_ready(
   destination: Name,
   now: Moment,
 ) -> Bool {
-  gather(state, tables, number, destination) returns facts and status.is_ready_now(facts, now)
+  not has_future_reading(state, number, now)
+    and gather(state, tables, number, destination) returns facts
+    and status.is_ready_now(facts, now)
 }
 
 spec fn is_in_stock(

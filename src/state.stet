@@ -218,6 +218,11 @@ pub spec fn State.is_withdrawn(self, number: BoardNumber, at: Moment) -> Bool {
   @withdrawals.row((number, at)) is not none
 }
 
+// The board has a reading with this time, which hasn't been withdrawn.
+pub spec fn State.counts(self, number: BoardNumber, at: Moment) -> Bool {
+  @readings.row((number, at)) is not none and not @is_withdrawn(number, at)
+}
+
 // Returns a board's readings that haven't been withdrawn, oldest first.
 pub fn State.history(self, number: BoardNumber) -> List<Reading> {
   claim if @is_valid() { @has_history(number, result) }

@@ -27,7 +27,7 @@ Where a rule judges a board by its readings or visits, it means those that haven
 8. No ready date is given until a board has had two visits in its room that are five days or more
    apart.
 9. No question (STATUS, CHECK or STOCK) calls a board READY that READ wouldn't, or whose newest
-   reading is over 35 days old by the server's clock.
+   reading is over 35 days old or over 10 minutes ahead, by the server's clock.
 10. A piece is READY exactly when it has boards and STATUS calls each of them READY.
 11. A board is never in two pieces, even when requests arrive together.
 12. A piece that got OK is never lost, and is only replaced by a later one. Its boards have all been
@@ -45,6 +45,9 @@ Where a rule judges a board by its readings or visits, it means those that haven
   clocks.
 - A time more than 10 minutes ahead of the server's clock, or more than 366 days behind, is refused
   as `wrong-clock`. Within that, meters' clocks are trusted, so a slow one passes for a late reading.
+  Only a WITHDRAW of a saved reading may be further ahead, even if that's withdrawn already.
+- A reading that's exactly 10 minutes ahead isn't a `future-reading`. That's the last reason to refuse
+  READ or STATUS. Its time has no zeros at the end of its fraction.
 - Ready dates are in UTC. A date is counted from the last visit, so READ may give one that's past.
   STATUS only keeps a range while its last date isn't, so its first may be.
 - The verdict is always for all the readings that count, even in the reply to a late, repeated or

@@ -88,8 +88,8 @@ differ, a value is a range, `low..high`.
 `RETRY` means that saving failed or the server is stopping, so send the request again. `ERR word`
 means that it was refused and changed nothing. The word is `bad-…` for a malformed field, `no-such-…`
 for an unknown board, reading, piece or name, `wrong-clock`, `conflict` if something else was sent
-with that time, `superseded` if a later BOARD or PIECE was, `taken` if a board is in another piece, or
-`full`.
+with that time, `superseded` if a later BOARD or PIECE was, `taken` if a board is in another piece,
+`full` or `future-reading`.
 
 ## Asking without measuring
 A question changes nothing. It goes by all that's saved, and measures ages by the server's clock.
@@ -149,6 +149,22 @@ Now it can be glued up. Leave a finished piece as it is, or its boards would go 
 - A pin on a nail reads too wet, and can give STALLED. A visit counts by its wettest reading, so take
   that one back, as in `WITHDRAW 301 2027-01-05T09:00:00Z`, and measure another spot.
 - A board that got wet again can also give STALLED, while it dries back to where it was.
+
+## If the server's clock was fast
+Readings that were saved meanwhile may be dated in the future, and the server can't know when they
+were really taken. So while a board has one that isn't withdrawn and is over 10 minutes ahead of the
+server's clock, STOCK leaves it out, and READ, STATUS and its piece's CHECK are refused:
+
+    > STATUS 401 2027-01-09T09:00:00Z brasilia
+    < ERR future-reading board=401 at=2028-01-09T09:00:00Z
+    > WITHDRAW 401 2028-01-09T09:00:00Z
+    < OK
+
+`at` is the newest such reading's time, in UTC. WITHDRAW takes a saved reading however far ahead it
+is. Repeat this until STATUS is answered, and then measure again, since a refused READ wasn't saved.
+
+**Once the server's clock catches up with such a reading, it counts like any other,** and an old dry
+one could then make a wet board READY. So withdraw them as soon as the clock is put right.
 
 ## The tables
 They're read at startup. Names are made of a-z, 0-9 and hyphens.
@@ -255,12 +271,15 @@ The rules below are proved, within these limits:
   DRIER-ROOM. This doesn't cover the date or a stall (rule 6 in NOTES.md).
 
 **The questions**
-- A question is answered exactly when its time is in range, and the board, piece and names that it
-  needs are known. The code that answers it has no way to change the saved data.
+- A question is answered exactly when its time is in range, the board, piece and names that it needs
+  are known, and for STATUS or CHECK, none of its boards has a future reading. That's one which isn't
+  withdrawn and is over 10 minutes ahead. The code that answers has no way to change the saved data.
+- A `future-reading` refusal names the board's newest reading, and that is a future one.
 - STATUS gets the answer and figures of the board's newest reading, with DUE in just the cases under
   "Asking without measuring".
-- No question calls a board READY that READ wouldn't, or whose newest reading is over 35 days old.
-  STATUS never gives a date, or a range of them, that has wholly gone by.
+- No question calls a board READY that READ wouldn't, that has a future reading, or whose newest
+  reading is over 35 days old.
+- STATUS never gives a date, or a range of them, that has wholly gone by.
 - A piece is READY exactly when it has boards and STATUS calls each of them READY for the piece's
   destination. Its other answers, its dates and its width change follow the rules for CHECK above.
 - STOCK finds just the boards that are in no piece and that STATUS calls READY, lowest first from its
@@ -269,10 +288,11 @@ The rules below are proved, within these limits:
 **The saved data**
 - BOARD, READ or PIECE is accepted exactly when its time is in range, its boards and names are known,
   it neither conflicts nor is superseded, it takes no board from another piece, and there's room.
-  Then it's saved as it was sent, and no other board, reading or piece changes.
-- WITHDRAW is accepted exactly when its time is in range, its board is known and that has had a reading
-  at that time. Then that reading is withdrawn, and no other reading, board or piece changes. No other
-  request withdraws one.
+  For READ, the board must also have no future reading. Then it's saved as it was sent, and no other
+  board, reading or piece changes.
+- WITHDRAW is accepted exactly when its time is at most 366 days ago, its board is known and that has
+  had a reading at that time. Then that reading is withdrawn, and no other reading, board or piece
+  changes. No other request withdraws one.
 - Recording a reading that's already there changes nothing, nor does withdrawing one again. A board
   has at most one for each time.
 - No request undoes a withdrawal, or saves one without its reading.

@@ -81,7 +81,7 @@ pub fn run(edit state: State, tables: Tables, change: Change, now: Moment) -> Te
   // A reading is answered from the facts about its board, once it's one of them. A late copy of a
   // withdrawn one is answered too, but doesn't become one of them again.
   claim if succeeds and change is :measure(number, reading, destination) {
-    gather(state, tables, number, destination) returns facts
+    gather(state, tables, number, destination, now) returns facts
       and result
         == if facts.history.is_empty() {
           "DUE readings=0"
@@ -106,14 +106,16 @@ pub fn run(edit state: State, tables: Tables, change: Change, now: Moment) -> Te
       check_clock(reading.at, now)
       _ = state.board(number)
       state.record(number, reading)
-      facts = gather(state, tables, number, destination)
+      facts = gather(state, tables, number, destination, now)
 
       // That's so if this is a late copy, and all of the board's readings have been withdrawn.
       if facts.history.is_empty() { return protocol.status_text(:unmeasured) }
       protocol.report_text(report.of(reading, facts))
     }
     :withdraw(number, at) => {
-      check_clock(at, now)
+      // A reading that was saved while the server's clock was fast may be any way ahead.
+      is_saved_ahead = at > now and state.readings.has((number, at))
+      if not is_saved_ahead { check_clock(at, now) }
       _ = state.board(number)
       state.withdraw(number, at)
       "OK"
@@ -127,8 +129,13 @@ pub fn run(edit state: State, tables: Tables, change: Change, now: Moment) -> Te
   }
 }
 
-pub fn gather(state: State, tables: Tables, number: BoardNumber, destination_name: Name) -> Facts
-    fails Refusal {
+pub fn gather(
+  state: State,
+  tables: Tables,
+  number: BoardNumber,
+  destination_name: Name,
+  now: Moment,
+) -> Facts fails Refusal {
   // The board is the one that was asked about, with its whole history.
   claim if succeeds { state.boards.row(number) == result.board }
   claim if succeeds and state.is_valid() { state.has_history(number, result.history) }
@@ -153,10 +160,29 @@ pub fn gather(state: State, tables: Tables, number: BoardNumber, destination_nam
     tables.is_best_room(result.best_room, result.destination.settles_at + 2)
   }
 
+  // A future reading is the last reason to refuse, and the board's newest is the one that's named.
+  claim if fails Refusal.future_reading(named, newest) {
+    named == number
+      and state.counts(number, newest)
+      and newest - now > 10m
+      and (every at: Moment {
+        if state.counts(number, at) { at <= newest }
+      })
+      and state.boards.row(number) is some(board)
+      and tables.knows(board.description)
+      and tables.destinations.has(destination_name)
+  }
+
   board = state.board(number)
   candidates = tables.species_of(board.description.candidates)
   room = tables.room(board.description.room)
   destination = tables.destination(destination_name)
+
+  // It was saved while the server's clock was fast, so there's no telling which reading is newest.
+  if state.newest_after(number, now + max_time_ahead) is some(at) {
+    fail :future_reading(number, at)
+  }
+
   Facts {
     board,
     history: state.history(number),

@@ -126,8 +126,8 @@ fn is_free(
 
   if state.piece_with(number) is not none { return false }
 
-  // STATUS would be refused too, since the board's room or a candidate has left the tables.
-  facts = gather(state, tables, number, destination) catch _ { return false }
+  // STATUS would be refused too, for a future reading or a name that has left the tables.
+  facts = gather(state, tables, number, destination, now) catch _ { return false }
   status.is_ready(facts, now)
 }
 
@@ -154,10 +154,11 @@ fn status_of(
 ) -> Status fails Refusal {
   claim succeeds == can_look_up(state, tables, number, destination, now)
   claim if succeeds {
-    gather(state, tables, number, destination) returns facts and result == status.of(facts, now)
+    gather(state, tables, number, destination, now) returns facts
+      and result == status.of(facts, now)
   }
 
-  status.of(gather(state, tables, number, destination), now)
+  status.of(gather(state, tables, number, destination, now), now)
 }
 
 spec fn can_look_up(
@@ -181,7 +182,7 @@ spec fn is_called_ready(
   now: Moment,
 ) -> Bool {
   not has_future_reading(state, number, now)
-    and gather(state, tables, number, destination) returns facts
+    and gather(state, tables, number, destination, now) returns facts
     and status.is_ready_now(facts, now)
 }
 

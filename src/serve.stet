@@ -39,7 +39,7 @@ fn handle(socket: net.Socket, tables: Tables, datagram: Datagram) {
   words = protocol.request_words(datagram.bytes) else return
   answer = carry_out(tables, words) catch e {
     match e {
-      Refusal(refusal) => "ERR {refusal.word}"
+      Refusal(reason) => "ERR {refusal.words_for(reason)}"
       error.Error(failure) => {
         Log.line("can't carry out a request: {failure}")
         "RETRY"

@@ -223,6 +223,28 @@ pub spec fn State.counts(self, number: BoardNumber, at: Moment) -> Bool {
   @readings.row((number, at)) is not none and not @is_withdrawn(number, at)
 }
 
+// Returns the time of a board's newest reading that hasn't been withdrawn, if that's after `limit`.
+pub fn State.newest_after(self, number: BoardNumber, limit: Moment) -> Moment? {
+  claim if result is some(newest) { @counts(number, newest) and newest > limit }
+  claim every at: Moment {
+    if @counts(number, at) and at > limit { result is some(newest) and newest >= at }
+  }
+
+  later = @readings.all().under(number).after((number, limit)).keys()
+  prove every key in later { key.0 == number }
+  prove every key in later { key.1 > limit }
+  prove every key in later { @readings.row(key) is not none }
+  prove every at: Moment {
+    if @readings.row((number, at)) is not none and at > limit { later.has((number, at)) }
+  }
+
+  prove every j in 0..later.size {
+    every i in 0..j { later[i] < later[j] }
+  }
+
+  later.last_where(key => not @withdrawals.has(key)).map(key => key.1)
+}
+
 // Returns a board's readings that haven't been withdrawn, oldest first.
 pub fn State.history(self, number: BoardNumber) -> List<Reading> {
   claim if @is_valid() { @has_history(number, result) }

@@ -18,8 +18,8 @@ pub proof fn withdrawn_readings_have_no_say(
   require identical(one.boards.row(number), other.boards.row(number))
   require every at: Moment { counted(one, number, at) == counted(other, number, at) }
 
-  claim if gather(one, tables, number, destination) returns ours
-      and gather(other, tables, number, destination) returns theirs {
+  claim if gather(one, tables, number, destination, now) returns ours
+      and gather(other, tables, number, destination, now) returns theirs {
     identical(ours, theirs) and status.of(ours, now) == status.of(theirs, now)
   }
 

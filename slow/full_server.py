@@ -11,6 +11,7 @@ import socket
 import subprocess
 import time
 from contextlib import contextmanager
+from itertools import islice
 from pathlib import Path
 
 ADDRESS = ("127.0.0.1", int(os.environ["PORT"]))
@@ -94,11 +95,14 @@ def readings():
         yield from ((board, age, value) for board in NEARLY_DRY)
 
 
-def fill():
+SAVED = list(islice(readings(), MAX_READINGS))  # The last is one of a board that's nearly dry.
+
+
+def fill_all_but_one_reading():
     # For the Atacama, no room is dry enough. So filling fits no curves, which is quicker.
     send_all([request("BOARD", n, 1, f"{CANDIDATES[0]} 5000 mixed dry-room") for n in BOARDS])
-    reads = [request("READ", n, age, f"{value:.1f} 20 atacama") for n, age, value in readings()]
-    send_all(reads[:MAX_READINGS])
+    reads = [request("READ", n, age, f"{value:.1f} 20 atacama") for n, age, value in SAVED]
+    send_all(reads[:-1])
     species = ",".join(CANDIDATES)
     send_all([request("BOARD", n, 0, f"{species} 5000 mixed dry-room") for n in BOARDS])
     assert ask("PIECE", 0, 0, f"brasilia {','.join(map(str, LONGEST))}") == "OK"
@@ -116,7 +120,7 @@ def ask_in_time(*parts):
 
 def ask_largest_questions():
     assert ask("BOARD", 0, 0, f"{CANDIDATES[0]} 200 flat dry-room") == "ERR full"
-    assert ask("READ", READY[0], 1, "8 20 brasilia") == "ERR full"
+    assert ask("READ", LONGEST[0], 1, "8 20 brasilia") == "ERR full"
     assert ask("PIECE", MAX_PIECES, 0, "brasilia -") == "ERR full"
     assert ask("PIECE", 1, -1, f"brasilia {LONGEST[-1]}") == "ERR taken"
 
@@ -138,9 +142,19 @@ def measure_during_stock():
         assert answer_on(office).startswith("FREE ")
 
 
+def take_the_last_room():
+    """No board can be measured now, so none is ready."""
+    assert ask("STATUS", READY[0], 0, "brasilia").startswith("READY ")
+    number, age, value = SAVED[-1]
+    assert ask("READ", number, age, f"{value:.1f} 20 brasilia").startswith("MEASURE-AGAIN ")
+    assert ask("READ", READY[0], 1, "30 20 brasilia") == "ERR full"
+    assert ask_in_time("STATUS", READY[0], 0, "brasilia").startswith("DUE limit=")
+    assert ask_in_time("STATUS", LONGEST[0], 0, "brasilia").startswith("DRYING ")
+    assert ask_in_time("STOCK", 0, 0, "brasilia") == "FREE -"
+
+
 def withdraw_every_reading():
-    withdrawals = [request("WITHDRAW", n, age) for n, age, _ in readings()]
-    send_all(withdrawals[:MAX_READINGS])
+    send_all([request("WITHDRAW", n, age) for n, age, _ in SAVED])
 
 
 def ask_without_readings():
@@ -155,12 +169,13 @@ for name, lines in TABLES.items():
     Path(f"tables/{name}.csv").write_text("\n".join(lines) + "\n")
 
 with server_running():
-    fill()
+    fill_all_but_one_reading()
     ask_largest_questions()
 
 with server_running():
     ask_largest_questions()
     measure_during_stock()
+    take_the_last_room()
     withdraw_every_reading()
 
 with server_running():

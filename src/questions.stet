@@ -158,6 +158,11 @@ fn status_of(
       and result == status.of(facts, now)
   }
 
+  // A board doesn't pass for dry while a wet reading of it would be refused as full.
+  claim if succeeds and result.verdict() is :ready | :needs_confirming {
+    state.may_add_reading(number)
+  }
+
   status.of(gather(state, tables, number, destination, now), now)
 }
 
@@ -181,7 +186,8 @@ spec fn is_called_ready(
   destination: Name,
   now: Moment,
 ) -> Bool {
-  not has_future_reading(state, number, now)
+  state.may_add_reading(number)
+    and not has_future_reading(state, number, now)
     and gather(state, tables, number, destination, now) returns facts
     and status.is_ready_now(facts, now)
 }

@@ -178,8 +178,13 @@ pub spec fn State.may_record(self, number: BoardNumber, reading: Reading) -> Boo
   if @readings.row((number, reading.at)) is some(known) {
     known == reading
   } else {
-    @readings.size() < 1_000_000 and @readings.count_under(number) < 10_000
+    @may_add_reading(number)
   }
+}
+
+// Neither the server nor the board is full. Withdrawn readings take room too.
+pub spec fn State.may_add_reading(self, number: BoardNumber) -> Bool {
+  @readings.size() < 1_000_000 and @readings.count_under(number) < 10_000
 }
 
 // Saves a board's reading, unless it's there already.

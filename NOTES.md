@@ -27,14 +27,15 @@ Where a rule judges a board by its readings or visits, it means those that haven
 8. No ready date is given until a board has had two visits in its room that are five days or more
    apart.
 9. No question (STATUS, CHECK or STOCK) calls a board READY that READ wouldn't, or whose newest
-   reading is over 35 days old or over 10 minutes ahead, by the server's clock.
+   reading is over 35 days old or over 10 minutes ahead, by the server's clock. Nor does one while
+   there's no room for another reading of it.
 10. A piece is READY exactly when it has boards and STATUS calls each of them READY.
 11. A board is never in two pieces, even when requests arrive together.
 12. A piece that got OK is never lost, and is only replaced by a later one. Its boards have all been
     described.
 13. A question or a refused request changes nothing.
 14. A withdrawn reading has no say in whether its board is ready, or when it will be, even if it's
-    sent again.
+    sent again. But it still takes room, so it can keep a board full, and so DUE.
 15. Withdrawing a reading changes no other reading, and no board or piece.
 16. A withdrawal that got OK is never lost or undone. It's always of a reading that was saved.
 17. A backup that succeeded restores just what the server held, even if `data` was a link. One that

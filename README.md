@@ -100,6 +100,8 @@ and then `measured=DATE`, that reading's date in UTC. But wood doesn't stay as i
 - READY, CONFIRM or DRYING, when that reading is over 35 days old.
 - READY or CONFIRM, when it's over 7 days old, and the board has changed rooms since or is in a room
   that can't dry it for that destination.
+- READY or CONFIRM, when there's no room for another reading of the board, since a wet one would be
+  refused. See "If a board is full".
 - DRYING, when its last date is before today.
 
 DUE has no `ready=`. A board with no readings gets just `DUE readings=0`.
@@ -165,6 +167,17 @@ is. Repeat this until STATUS is answered, and then measure again, since a refuse
 
 **Once the server's clock catches up with such a reading, it counts like any other,** and an old dry
 one could then make a wet board READY. So withdraw them as soon as the clock is put right.
+
+## If a board is full
+There's room for 10,000 readings of a board, and 1,000,000 in all. Withdrawing one doesn't make room.
+Beyond that, a new reading gets `ERR full`, and no question calls the board READY or CONFIRM again.
+
+Describe such a board under a new number, and measure it afresh. If it's in a piece, send that PIECE
+again with a later time, and the new number in place of the old.
+
+If the new number's first reading gets `ERR full` too, the whole server is full. Stop it, and start it
+with a new folder for `--data`, keeping the old one. Then describe and measure the boards that you
+still have, and send their pieces again.
 
 ## The tables
 They're read at startup. Names are made of a-z, 0-9 and hyphens.
@@ -240,7 +253,8 @@ The rules below are proved, within these limits:
 - READ's own reading is in that history, unless it has been withdrawn. If the history is empty, the
   answer is `DUE readings=0`.
 - A withdrawn reading has no say. Its board has the verdict, the dates and the STATUS that it would
-  have without it, even in the answer to a copy of that reading.
+  have without it, even in the answer to a copy of that reading. The one exception is that it still
+  takes room, so STATUS may be DUE for a board that it helps to fill.
 - The candidates and the room are that board's own, and the destination is the one that was asked for.
 - `limit` is the one that the verdict went by, 2 points above where wood settles at that destination.
   `readings` is the size of the history that it went by.
@@ -278,7 +292,7 @@ The rules below are proved, within these limits:
 - STATUS gets the answer and figures of the board's newest reading, with DUE in just the cases under
   "Asking without measuring".
 - No question calls a board READY that READ wouldn't, that has a future reading, or whose newest
-  reading is over 35 days old.
+  reading is over 35 days old. Nor READY or CONFIRM while there's no room for another reading of it.
 - STATUS never gives a date, or a range of them, that has wholly gone by.
 - A piece is READY exactly when it has boards and STATUS calls each of them READY for the piece's
   destination. Its other answers, its dates and its width change follow the rules for CHECK above.

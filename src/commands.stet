@@ -139,6 +139,7 @@ pub fn gather(
   // The board is the one that was asked about, with its whole history.
   claim if succeeds { state.boards.row(number) == result.board }
   claim if succeeds and state.is_valid() { state.has_history(number, result.history) }
+  claim if succeeds { result.is_full == not state.may_add_reading(number) }
 
   // The candidates and the room are its own.
   claim if succeeds {
@@ -186,6 +187,7 @@ pub fn gather(
   Facts {
     board,
     history: state.history(number),
+    is_full: state.is_full_for(number),
     candidates,
     room,
     destination,

@@ -15,6 +15,7 @@ import ./units { Millimeters, Moisture, Name, Percent }
 pub data Facts {
   board: Board,
   history: List<Reading>,  // Oldest first, without those that were withdrawn.
+  is_full: Bool,  // Another reading would be refused, by the board's own limit or the server's.
   candidates: List<Species>,
   room: Room,
   destination: Destination,

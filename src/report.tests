@@ -22,6 +22,7 @@ fn verdict_after_move(moved_at: Moment, history: [Reading]) -> Verdict {
   verdict(Facts {
     board: Board { description, moved_at },
     history: copy history,
+    is_full: false,
     candidates: [wood],
     room: Room { settles_at: 6 },
     destination: Destination { settles_at: 6 },

@@ -203,11 +203,12 @@ pub fn State.record(edit self, number: BoardNumber, reading: Reading) {
     return
   }
 
-  if @readings.size() >= max_readings or @readings.count_under(number) >= max_readings_per_board {
-    fail Refusal.full
-  }
-
+  if @is_full_for(number) { fail Refusal.full }
   @readings.insert((number, reading.at), reading)
+}
+
+pub fn State.is_full_for(self, number: BoardNumber) -> Bool {
+  @readings.size() >= max_readings or @readings.count_under(number) >= max_readings_per_board
 }
 
 // Takes a reading out of its board's history for good, unless it's out already.

@@ -67,6 +67,9 @@ pub fn is_ready(facts: Facts, now: Moment) -> Bool {
 }
 
 fn may_still_be_dry(newest: Reading, facts: Facts, now: Moment) -> Bool {
+  // It may have read wet since, and that reading been refused.
+  if facts.is_full { return false }
+
   has_stayed_in_dry_air = facts.board.was_in_its_room(newest.at)
     and readiness.can_dry(facts.room, readiness.limit_for(facts.destination))
   now - newest.at <= if has_stayed_in_dry_air { max_age } else { max_age_in_doubtful_air }
@@ -79,12 +82,13 @@ pub spec fn is_ready_now(facts: Facts, now: Moment) -> Bool {
     and not is_out_of_date(:ready, newest, facts, now)
 }
 
-// These are the three cases of DUE that README.md lists.
+// These are the four cases of DUE that README.md lists.
 spec fn is_out_of_date(verdict: Verdict, newest: Reading, facts: Facts, now: Moment) -> Bool {
   age = now - newest.at
   has_moved = facts.board.moved_at is some(moved_at) and moved_at > newest.at
   is_too_damp = facts.room.settles_at >= facts.destination.settles_at + 2
   (verdict is :ready | :needs_confirming | :drying(_) and age > 24h * 35)
     or (verdict is :ready | :needs_confirming and age > 24h * 7 and (has_moved or is_too_damp))
+    or (verdict is :ready | :needs_confirming and facts.is_full)
     or (verdict is :drying(dates) and dates.high < time.date(now))
 }

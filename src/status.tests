@@ -28,6 +28,7 @@ fn facts_of(first: MeterValue, newest: MeterValue, room_settles_at: Moisture = 6
       Reading { at: newest_at - 24h * 10, value: first, temperature: 20 },
       Reading { at: newest_at, value: newest, temperature: 20 },
     ],
+    is_full: false,
     candidates: [wood],
     room: Room { settles_at: room_settles_at },
     destination: Destination { settles_at: 6 },
@@ -46,4 +47,18 @@ test "DRYING lasts until exactly the midnight after its date" {
   midnight = newest_at + 24h * 7
   expect of(facts_of(18, 10), midnight - 1us).verdict() is :drying(_)
   expect of(facts_of(18, 10), midnight).verdict() is :due
+}
+
+test "a full board is due in place of READY or CONFIRM, and keeps any other answer" {
+  (facts, is_due) = each(
+    (facts_of(8, 8), true),
+    (facts_of(18, 8), true),
+    (facts_of(18, 10), false),
+    (facts_of(18, 18), false),
+    (facts_of(18, 8, room_settles_at: 8), false),
+  )
+  usual = of(facts, newest_at).verdict()
+  full = Facts { ..facts, is_full: true }
+  expect usual is not :due and not is_ready(full, newest_at)
+  expect of(full, newest_at).verdict() == if is_due { :due } else { usual }
 }

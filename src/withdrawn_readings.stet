@@ -1,4 +1,5 @@
-// A withdrawn reading has no say in whether its board is ready, or when it will be.
+// A withdrawn reading has no say in whether its board is ready, or when it will be. But it still
+// takes room, and a board that's full is due.
 part of commands
 
 import ./board { Reading }
@@ -20,7 +21,10 @@ pub proof fn withdrawn_readings_have_no_say(
 
   claim if gather(one, tables, number, destination, now) returns ours
       and gather(other, tables, number, destination, now) returns theirs {
-    identical(ours, theirs) and status.of(ours, now) == status.of(theirs, now)
+    identical(ours, Facts { ..theirs, is_full: ours.is_full })
+      and if one.may_add_reading(number) == other.may_add_reading(number) {
+        status.of(ours, now) == status.of(theirs, now)
+      }
   }
 
   prove identical(one.history(number), other.history(number)) by {

@@ -1023,24 +1023,39 @@ test "the studio goes on to withdraw its mistaken readings" {
   })
 }
 
-test "a late copy of a withdrawn reading is answered by the board's others, and doesn't count" {
+test "a late copy of a withdrawn reading is refused, and doesn't count" {
   with_samples(() => {
     add_board(1, dry_lately)
     expect withdraw(1, "2027-01-05") == "OK"
-    expect read_board(1, "2027-01-05", "9.0")
-      == "CONFIRM limit=9.6 moisture=8.2 width-change=-0.6 readings=1"
+    expect read_board(1, "2027-01-05", "9.0") == "ERR withdrawn"
     expect read_board(1, "2027-01-05", "8.0") == "ERR conflict"
-    expect status(1).ends_with(" readings=1 measured=2027-01-04")
+    expect status(1)
+      == "CONFIRM limit=9.6 moisture=8.2 width-change=-0.6 readings=1 measured=2027-01-04"
   })
 }
 
-test "if the board has no others, that copy is answered as a board with no readings is" {
+test "that copy is also refused if the board has no other readings" {
   room = each("dry-room", "shed")
   with_samples(() => {
     add_board(1, [("2027-01-05", "9.0")], room)
     expect withdraw(1, "2027-01-05") == "OK"
-    expect read_board(1, "2027-01-05", "9.0") == "DUE readings=0"
+    expect read_board(1, "2027-01-05", "9.0") == "ERR withdrawn"
     expect read_board(1, "2027-01-06", "9.0").ends_with(" readings=1")
+  })
+}
+
+test "that copy is refused after its clock, and before its names or a future reading" {
+  with_samples(() => {
+    add_board(1, dry_lately, room: "loft")
+    expect withdraw(1, "2027-01-05") == "OK"
+    read_with_fast_clock(1, "2027-02-01")
+    expect read_board(1, "2027-01-05", "9.0") == "ERR withdrawn"
+    expect request("READ", 1, morning("2027-01-05"), "9.0 20 atlantis") == "ERR withdrawn"
+    replace_table("rooms.csv", rooms_without_loft)
+    expect read_board(1, "2027-01-05", "9.0") == "ERR withdrawn"
+
+    expect withdraw(1, "2027-02-01") == "OK"
+    expect read_board(1, "2027-02-01", "9.0") == "ERR wrong-clock"
   })
 }
 
@@ -1106,6 +1121,8 @@ test "a reading stays withdrawn when copies of it and of its withdrawal arrive t
       withdraw(1, "2027-01-06", "meter-{i}")
     }))
 
+    counted = "MEASURE-AGAIN limit=9.6 moisture=25.8 width-change=-13.7 readings=3"
+    expect replies[..2].all(reply => reply == counted or reply == "ERR withdrawn")
     expect replies[2] == "OK" and replies[3] == "OK"
     expect status(1) == "READY {dry_figures} measured=2027-01-05"
   })
@@ -1141,7 +1158,8 @@ test "whatever fails, a withdrawal that got OK is kept, and one can be sent agai
 
     power_loss()
     start([])
-    expect read_board(1, "2027-01-05", "9.0", "other")
+    expect read_board(1, "2027-01-05", "9.0", "other") == "ERR withdrawn"
+    expect read_board(1, "2027-01-04", "9.0", "other")
       == "CONFIRM limit=9.6 moisture=8.2 width-change=-0.6 readings=1"
   })
 }
@@ -1215,6 +1233,16 @@ fn fill_a_board() {
   expect status(402).starts_with("READY ")
 }
 
+fn send_a_withdrawn_reading_again() {
+  add_board(404, [("2027-01-04", "9.0"), ("2027-01-05", "9.0"), ("2027-01-06", "30.0")])
+  expect withdraw(404, "2027-01-06") == "OK"
+  expect read_board(404, "2027-01-06", "30.0") == "ERR withdrawn"
+  expect read_board(404, "2027-01-06", "29.0") == "ERR conflict"
+  expect status(404) == "READY {dry_figures} measured=2027-01-05"
+  expect read_board(404, "2027-01-07", "30.0")
+    == "MEASURE-AGAIN limit=9.6 moisture=25.8 width-change=-13.7 readings=3"
+}
+
 test "the studio goes on to meet boards that can't be judged by their dry readings" {
   set_time_limit(120s)  // Filling a board takes about 15 seconds.
   with_samples(() => {
@@ -1224,6 +1252,7 @@ test "the studio goes on to meet boards that can't be judged by their dry readin
     withdraw_future_readings()
     put_the_clock_back_by_minutes()
     fill_a_board()
+    send_a_withdrawn_reading_again()
   })
 }
 

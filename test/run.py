@@ -168,7 +168,8 @@ try:
 
     server = kill_and_start(server)
     wait_until_listening(server)
-    assert ask(reading(MAX_READINGS - 1)) == "DUE readings=0", "the kill undid a withdrawal"
+    assert ask(f"STATUS 1 {stamp(0)} brasilia") == "DUE readings=0", "the kill undid a withdrawal"
+    assert ask(reading(MAX_READINGS - 1)) == "ERR withdrawn"
 
     server.terminate()
     assert server.wait(20) == 0, "the server didn't stop cleanly"

@@ -78,19 +78,12 @@ pub fn run(edit state: State, tables: Tables, change: Change, now: Moment) -> Te
       and identical(state.withdrawals, old state.withdrawals)
   }
 
-  // A reading is answered from the facts about its board, once it's one of them. A late copy of a
-  // withdrawn one is answered too, but doesn't become one of them again.
+  // A reading only gets a verdict from facts that it's one of.
   claim if succeeds and change is :measure(number, reading, destination) {
     gather(state, tables, number, destination, now) returns facts
-      and result
-        == if facts.history.is_empty() {
-          "DUE readings=0"
-        } else {
-          protocol.report_text(report.of(reading, facts))
-        }
+      and result == protocol.report_text(report.of(reading, facts))
       and if (old state).is_valid() {
-        state.has_history(number, facts.history)
-          and facts.history.has(reading) == not (old state).is_withdrawn(number, reading.at)
+        state.has_history(number, facts.history) and facts.history.has(reading)
       }
   }
 

@@ -173,8 +173,10 @@ pub fn State.describe(edit self, number: BoardNumber, description: Description) 
   @boards.put(number, Board { description, moved_at })
 }
 
-// The reading is there already, or else its time is free and there's room for it.
+// The reading hasn't been withdrawn. And it's there already, or else its time is free and there's
+// room for it.
 pub spec fn State.may_record(self, number: BoardNumber, reading: Reading) -> Bool {
+  if @is_withdrawn(number, reading.at) { return false }
   if @readings.row((number, reading.at)) is some(known) {
     known == reading
   } else {

@@ -34,8 +34,8 @@ Where a rule judges a board by its readings or visits, it means those that haven
 12. A piece that got OK is never lost, and is only replaced by a later one. Its boards have all been
     described.
 13. A question or a refused request changes nothing.
-14. A withdrawn reading has no say in whether its board is ready, or when it will be, even if it's
-    sent again. But it still takes room, so it can keep a board full, and so DUE.
+14. A withdrawn reading has no say in whether its board is ready, or when it will be, except that it
+    still takes room, and a full board is DUE. READ only gets a verdict if its own reading counts.
 15. Withdrawing a reading changes no other reading, and no board or piece.
 16. A withdrawal that got OK is never lost or undone. It's always of a reading that was saved.
 17. A backup that succeeded restores just what the server held, even if `data` was a link. One that
@@ -47,14 +47,16 @@ Where a rule judges a board by its readings or visits, it means those that haven
 - A time more than 10 minutes ahead of the server's clock, or more than 366 days behind, is refused
   as `wrong-clock`. Within that, meters' clocks are trusted, so a slow one passes for a late reading.
   Only a WITHDRAW of a saved reading may be further ahead, even if that's withdrawn already.
-- A reading that's exactly 10 minutes ahead isn't a `future-reading`. That's the last reason to refuse
-  READ or STATUS. Its time has no zeros at the end of its fraction.
+- A reading that's exactly 10 minutes ahead isn't a `future-reading`. That's STATUS's last reason to
+  refuse too. Its time has no zeros at the end of its fraction.
 - Ready dates are in UTC. A date is counted from the last visit, so READ may give one that's past.
   STATUS only keeps a range while its last date isn't, so its first may be.
-- The verdict is always for all the readings that count, even in the reply to a late, repeated or
-  withdrawn one. The moisture and the width change are for the reading that was sent.
-- A withdrawn reading keeps its time. So a copy of it is still answered, by the board's other
-  readings, or by `DUE readings=0` if it has none. Any other reading with that time is a `conflict`.
+- The verdict is always for all the readings that count, even in the reply to a late or repeated
+  one. The moisture and the width change are for the reading that was sent.
+- A withdrawn reading keeps its time. So a copy of it is refused as `withdrawn`, and any other reading
+  with that time as a `conflict`.
+- After its fields, READ is refused for the first of these: `wrong-clock`, `no-such-board`, `conflict`
+  or `withdrawn`, `full`, a name that isn't in the tables, `future-reading`.
 - After its fields, WITHDRAW is refused for the first of these: `wrong-clock`, `no-such-board`,
   `no-such-reading`. So a reading that's over 366 days old can't be withdrawn, and one that arrives
   after its WITHDRAW was refused counts.

@@ -57,9 +57,8 @@ destination.
 
 WITHDRAW takes back a mistaken reading, such as one on a nail or under the wrong number. Its time is
 that reading's, in any time zone. From then on, every answer goes by the board's other readings, and
-there's no undoing it. A late copy of the reading doesn't bring it back. It's answered by the others,
-with its own `moisture` and `width-change`, or by just `DUE readings=0` if there are none. To replace
-the reading, measure again.
+there's no undoing it. A copy of the reading doesn't bring it back, and gets just `ERR withdrawn`. To
+replace the reading, measure again.
 
 PIECE promises boards to a piece of furniture. Pieces have their own numbers. Each board has to be
 described already, and can only be in one piece. A PIECE with a later time replaces the piece whole,
@@ -89,7 +88,7 @@ differ, a value is a range, `low..high`.
 means that it was refused and changed nothing. The word is `bad-…` for a malformed field, `no-such-…`
 for an unknown board, reading, piece or name, `wrong-clock`, `conflict` if something else was sent
 with that time, `superseded` if a later BOARD or PIECE was, `taken` if a board is in another piece,
-`full` or `future-reading`.
+`withdrawn`, `full` or `future-reading`.
 
 ## Asking without measuring
 A question changes nothing. It goes by all that's saved, and measures ages by the server's clock.
@@ -250,11 +249,10 @@ The rules below are proved, within these limits:
 **Which facts an answer goes by**
 - Every answer about a board goes by its history: all of its readings that haven't been withdrawn and
   no others, each once and in order of time. The rules on verdicts and questions mean just those.
-- READ's own reading is in that history, unless it has been withdrawn. If the history is empty, the
-  answer is `DUE readings=0`.
+- READ only gets a verdict if its own reading is in that history.
 - A withdrawn reading has no say. Its board has the verdict, the dates and the STATUS that it would
-  have without it, even in the answer to a copy of that reading. The one exception is that it still
-  takes room, so STATUS may be DUE for a board that it helps to fill.
+  have without it. The one exception is that it still takes room, so STATUS may be DUE for a board
+  that it helps to fill.
 - The candidates and the room are that board's own, and the destination is the one that was asked for.
 - `limit` is the one that the verdict went by, 2 points above where wood settles at that destination.
   `readings` is the size of the history that it went by.
@@ -302,8 +300,8 @@ The rules below are proved, within these limits:
 **The saved data**
 - BOARD, READ or PIECE is accepted exactly when its time is in range, its boards and names are known,
   it neither conflicts nor is superseded, it takes no board from another piece, and there's room.
-  For READ, the board must also have no future reading. Then it's saved as it was sent, and no other
-  board, reading or piece changes.
+  A READ must also not be of a withdrawn reading, or of a board with a future one. Then it's saved as
+  it was sent, and no other board, reading or piece changes.
 - WITHDRAW is accepted exactly when its time is at most 366 days ago, its board is known and that has
   had a reading at that time. Then that reading is withdrawn, and no other reading, board or piece
   changes. No other request withdraws one.

@@ -99,11 +99,7 @@ pub fn run(edit state: State, tables: Tables, change: Change, now: Moment) -> Te
       check_clock(reading.at, now)
       _ = state.board(number)
       state.record(number, reading)
-      facts = gather(state, tables, number, destination, now)
-
-      // That's so if this is a late copy, and all of the board's readings have been withdrawn.
-      if facts.history.is_empty() { return protocol.status_text(:unmeasured) }
-      protocol.report_text(report.of(reading, facts))
+      protocol.report_text(report.of(reading, gather(state, tables, number, destination, now)))
     }
     :withdraw(number, at) => {
       // A reading that was saved while the server's clock was fast may be any way ahead.

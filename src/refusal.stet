@@ -22,6 +22,7 @@ pub type Refusal =
   | no_such_room
   | no_such_destination
   | conflict
+  | withdrawn
   | superseded
   | taken
   | full
@@ -48,6 +49,7 @@ pub table words_for(refusal: Refusal) -> Text {
   :no_such_room               => "no-such-room"
   :no_such_destination        => "no-such-destination"
   :conflict                   => "conflict"
+  :withdrawn                  => "withdrawn"
   :superseded                 => "superseded"
   :taken                      => "taken"
   :full                       => "full"

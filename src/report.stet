@@ -39,7 +39,7 @@ pub data Report {
   width_change: Span<Millimeters>,  // From this reading until it has settled at its destination.
 }
 
-// The verdict goes by the history alone, which has the reading unless that has been withdrawn.
+// The verdict goes by the history alone. The moisture and the width change are the reading's own.
 pub fn of(reading: Reading, facts: Facts) -> Report {
   spec limit = facts.destination.settles_at + 2
   spec is_ready = readiness.has_two_dry_visits(facts.history, facts.candidates, limit)
@@ -120,6 +120,13 @@ pub fn of(reading: Reading, facts: Facts) -> Report {
     readings: facts.history.size,
     moisture: span.covering(moistures),
     width_change: width_change_range(reading, facts),
+  }
+}
+
+// A late or repeated reading gets the verdict that any other reading of its board would.
+pub proof fn sent_reading_has_no_say(sent: Reading, another: Reading, facts: Facts) {
+  claim if of(sent, facts) returns late and of(another, facts) returns usual {
+    late.verdict == usual.verdict
   }
 }
 

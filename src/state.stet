@@ -195,15 +195,20 @@ pub fn State.record(edit self, number: BoardNumber, reading: Reading) {
   claim if succeeds { @readings.row((number, reading.at)) == reading }
   claim @readings.differs_only_at(old @readings, (number, reading.at))
 
-  // A retransmission is accepted, and changes nothing.
+  // A retransmission changes nothing, and is accepted unless the reading has been withdrawn.
   claim if (old @readings).row((number, reading.at)) == reading {
-    succeeds and identical(self, old self)
+    identical(self, old self)
+      and if (old self).is_withdrawn(number, reading.at) {
+        fails Refusal.withdrawn
+      } else {
+        succeeds
+      }
   }
 
-  if @readings.get((number, reading.at)) is some(known) {
-    if known != reading { fail Refusal.conflict }
-    return
-  }
+  saved = @readings.get((number, reading.at))
+  if saved is some(known) and known != reading { fail Refusal.conflict }
+  if @withdrawals.has((number, reading.at)) { fail Refusal.withdrawn }
+  if saved is not none { return }
 
   if @is_full_for(number) { fail Refusal.full }
   @readings.insert((number, reading.at), reading)

@@ -65,6 +65,9 @@ test "a history has just the readings that weren't withdrawn after they first ar
   for (is_ours, step) in steps {
     number = if is_ours { 7 } else { 8 }
     match step {
+      :read_on(day) if withdrawn.has((number, day)) => {
+        expect state.record(number, reading_on(day)) fails :withdrawn
+      }
       :read_on(day) => {
         state.record(number, reading_on(day))
         arrived.add((number, day))
@@ -89,6 +92,7 @@ test "a withdrawn reading keeps its time and its room" {
 
   state.withdraw(7, on_day(0))
   expect state.record(7, reading_on(0, 16)) fails :conflict
+  expect state.record(7, reading_on(0)) fails :withdrawn
   expect state.record(7, reading_on(-1)) fails :full
   expect state.history(7).size == 9_999
 }

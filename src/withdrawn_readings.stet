@@ -32,13 +32,6 @@ pub proof fn withdrawn_readings_have_no_say(
   }
 }
 
-// A late copy of a withdrawn reading gets the verdict that any other reading of its board would.
-pub proof fn sent_reading_has_no_say(withdrawn: Reading, another: Reading, facts: Facts) {
-  claim if report.of(withdrawn, facts) returns late and report.of(another, facts) returns usual {
-    late.verdict == usual.verdict
-  }
-}
-
 spec fn counted(state: State, number: BoardNumber, at: Moment) -> Reading? {
   if state.is_withdrawn(number, at) { none } else { state.readings.row((number, at)) }
 }

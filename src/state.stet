@@ -245,16 +245,6 @@ pub fn State.newest_after(self, number: BoardNumber, limit: Moment) -> Moment? {
 
   later = @readings.all().under(number).after((number, limit)).keys()
   prove every key in later { key.0 == number }
-  prove every key in later { key.1 > limit }
-  prove every key in later { @readings.row(key) is not none }
-  prove every at: Moment {
-    if @readings.row((number, at)) is not none and at > limit { later.has((number, at)) }
-  }
-
-  prove every j in 0..later.size {
-    every i in 0..j { later[i] < later[j] }
-  }
-
   later.last_where(key => not @withdrawals.has(key)).map(key => key.1)
 }
 

@@ -88,7 +88,7 @@ differ, a value is a range, `low..high`.
 means that it was refused and changed nothing. The word is `bad-…` for a malformed field, `no-such-…`
 for an unknown board, reading, piece or name, `wrong-clock`, `conflict` if something else was sent
 with that time, `superseded` if a later BOARD or PIECE was, `taken` if a board is in another piece,
-`withdrawn`, `full` or `future-reading`.
+`withdrawn` for a copy of a withdrawn reading, or `full` or `future-reading`, which have sections below.
 
 ## Asking without measuring
 A question changes nothing. It goes by all that's saved, and measures ages by the server's clock.
@@ -286,7 +286,6 @@ The rules below are proved, within these limits:
 - A question is answered exactly when its time is in range, the board, piece and names that it needs
   are known, and for STATUS or CHECK, none of its boards has a future reading. That's one which isn't
   withdrawn and is over 10 minutes ahead. The code that answers has no way to change the saved data.
-- A `future-reading` refusal names the board's newest reading, and that is a future one.
 - STATUS gets the answer and figures of the board's newest reading, with DUE in just the cases under
   "Asking without measuring".
 - No question calls a board READY that READ wouldn't, that has a future reading, or whose newest
@@ -328,7 +327,8 @@ again at startup.
 - That four days of close visits, after five to eight weeks of drying on a true curve, leave the time
   to go right to a tenth, with a meter that's off by up to 0.1.
 - That a higher newest reading never brings a candidate's date forward, or gives it one.
-- Reading the requests and the tables, and which `ERR` word a refusal gets.
+- Reading the requests and the tables, which `ERR` word a refusal gets, and the board and time that
+  follow `future-reading` in a reply.
 - In a reply's text, the number and time, the words OK, STALLED and MEASURE-AGAIN, how the three
   ranges are written, and that there's no `try` when no room would do. Sending it to the meter that
   asked.
@@ -337,7 +337,7 @@ again at startup.
 - That a refused request's changes are discarded, that an answered reading, withdrawal or piece
   survives a crash or a power failure, and that requests which arrive at the same moment take effect
   one at a time.
-- That a full server answers STOCK within 5 seconds, and serves readings meanwhile. It took about a
-  quarter of a second in slow/full_server.py, which is run by hand, or half with every reading
-  withdrawn.
+- That a server with room for just one more reading answers STOCK within 5 seconds, and serves
+  readings meanwhile. It took about half a second in slow/full_server.py, which is run by hand, and
+  the same with every reading withdrawn.
 - The commands for backing up and restoring, which a test takes from this page.

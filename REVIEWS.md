@@ -1,4 +1,5 @@
 # Reviews
+The bug below, and gaps 3, 10, 16 and 17, have since been fixed. The other gaps are still open.
 
 ## 2027-01-09, at 729a5e3
 All of this was tried on the built program. I found one bug, which is in README.md's backup steps, and

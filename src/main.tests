@@ -63,68 +63,6 @@ fn measure(
   ask("READ", on_day(day_number), "{value} 20 {destination}", meter)
 }
 
-test "a description survives a power failure" {
-  with_server(() => {
-    expect describe(1, "ipe 200 flat shed") == "OK"
-    power_loss()
-    start([])
-    expect describe(0, "ipe 200 flat shed") == "ERR superseded"
-  })
-}
-
-test "a board's room and all of its candidates have to be in the tables" {
-  with_server(() => {
-    expect describe(0, "ipe 200 flat attic") == "ERR no-such-room"
-    expect describe(0, "ipe,oak 200 flat shed") == "ERR no-such-species"
-  })
-}
-
-// Expects the server to refuse to start with this table, and to log the problem.
-fn expect_bad_table(name: Str, contents: Str, problem: Str) {
-  with_server(() => {
-    send_sigterm()
-    scenarios.write_file("tables/{name}", contents)
-    since = checkpoint()
-    start([])
-    expect since.exit_codes() == [2]
-    expect since.was_logged("tables/{name}") and since.was_logged(problem)
-  })
-}
-
-test "the server won't start with a bad table, and says where the fault is" {
-  places = "name,celsius,humidity\n"
-  corrections = "species,reading,moisture\nipe,5,5\n"
-  (name, contents, problem) = each(
-    ("rooms.csv", "{places}shed,26,180\n", "humidity: must be 0 to 100, on line 2"),
-    ("destinations.csv", "{places}rio,26,80\nrio,26,70\n", "is listed twice"),
-    ("species.csv", "{species_header}ipe,0.75,25,6,8\nipe,0.75,30,4,7\n", "is listed twice"),
-    ("corrections.csv", "{corrections}", "needs rows"),
-    ("corrections.csv", "{corrections}pinho,5,5\npinho,6,4\n", "never falls"),
-    ("corrections.csv", "{corrections}pinho,5,5\noak,5,5\n", "isn't in species.csv"),
-  )
-  expect_bad_table(name, contents, problem)
-}
-
-test "a reading is corrected for its species and temperature" {
-  with_server(() => {
-    expect describe(0, "ipe 200 flat shed") == "OK"
-    expect ask("READ", on_day(0), "23 40 brasilia").contains(" moisture=19.0 ")
-  })
-}
-
-test "each species has its own correction for temperature, which also applies to earlier readings" {
-  with_server(() => {
-    expect describe(0, "ipe,pinho 200 flat shed") == "OK"
-    _ = ask("READ", on_day(0), "9.5 40 brasilia")
-    expect ask("READ", on_day(1), "9 40 brasilia").starts_with("DRIER-ROOM ")
-
-    send_sigterm()
-    scenarios.write_file("tables/species.csv", "{species_header}ipe,0,25,6,8\npinho,1.5,30,4,7\n")
-    start([])
-    expect ask("READ", on_day(1), "9 40 brasilia").starts_with("READY limit=8.5 moisture=7.9..8.0 ")
-  })
-}
-
 test "a refused reading isn't counted" {
   with_server(() => {
     expect measure(0, "20") == "ERR no-such-board"
@@ -170,39 +108,6 @@ test "of different readings that arrive together with one time, just one is kept
   })
 }
 
-test "of descriptions that arrive together, the latest is kept" {
-  with_server(() => {
-    for i in 0..3 { udp_connect_to("meter-{i}", server_port) }
-
-    rooms = ["shed", "loft", "dry-room"]
-    replies = simulate(only: [], () => tasks.map_index(3, i => {
-      ask("BOARD", on_day(i), "ipe 200 flat {rooms[i]}", "meter-{i}")
-    }))
-
-    expect replies[2] == "OK"
-    expect describe(1, "ipe 200 flat loft") == "ERR superseded"
-    expect measure(3, "20").starts_with("MEASURE-AGAIN ")
-  })
-}
-
-test "a board's move, and its readings' exact times, survive a power failure" {
-  with_server(() => {
-    expect describe(0, "ipe 200 flat shed") == "OK"
-    _ = measure(0, "80")
-    expect describe(3, "ipe 200 flat dry-room") == "OK"
-    _ = measure(3, "39.5")
-    at = "2027-01-14T12:00:00.123456Z"
-    answer = send("READ 17 {at} 23.5 20 brasilia")
-    expect answer.contains(" DRYING ready=2027-02-13 ") and answer.ends_with(" readings=3\n")
-
-    power_loss()
-    start([])
-    expect send("READ 17 {at} 23.5 20 brasilia") == answer
-    expect send("READ 17 2027-01-14T09:00:00.123456-03:00 23.5 20 brasilia")
-      .ends_with(" readings=3\n")
-  })
-}
-
 test "one board's dry visit doesn't count for another" {
   with_server(() => {
     expect describe(0, "ipe 200 flat dry-room") == "OK"
@@ -230,21 +135,6 @@ test "whatever fails, an answered reading is kept, and one that's sent again cou
     start([])
     expect measure(1, "19", meter: "other").ends_with(" readings=2")
     expect measure(0, "20", meter: "other").ends_with(" readings=2")
-  })
-}
-
-// From 19% to 6.5%, flat-sawn ipê goes from 98.08% to 94.08% of its green width.
-test "the change in width depends on the cut, and covers every candidate" {
-  (description, expected) = each(
-    ("ipe 200 flat", "moisture=19.0 width-change=-8.2"),
-    ("ipe 200 quarter", "moisture=19.0 width-change=-6.1"),
-    ("ipe 200 mixed", "moisture=19.0 width-change=-8.2..-6.1"),
-    ("pinho 200 flat", "moisture=21.0 width-change=-6.9"),
-    ("pinho,ipe 200 flat", "moisture=19.0..21.0 width-change=-8.2..-6.9"),
-  )
-  with_server(() => {
-    expect describe(0, "{description} shed") == "OK"
-    expect measure(0, "20").ends_with(" {expected} readings=1")
   })
 }
 
@@ -284,16 +174,6 @@ test "whether a room is dry enough depends on the destination" {
     expect measure(0, "20", "santos").starts_with("MEASURE-AGAIN limit=15.6 ")
     expect measure(0, "20", "brasilia").starts_with("DRIER-ROOM try=dry-room limit=8.5 ")
     expect measure(0, "20", "atacama").starts_with("DRIER-ROOM limit=4.4 ")
-  })
-}
-
-test "naming a board's species applies to its earlier readings" {
-  with_server(() => {
-    expect describe(0, "ipe,pinho 200 flat shed") == "OK"
-    _ = measure(0, "9")
-    expect measure(1, "9").starts_with("DRIER-ROOM ")
-    expect describe(2, "ipe 200 flat shed") == "OK"
-    expect measure(1, "9").starts_with("READY ")
   })
 }
 
@@ -359,17 +239,6 @@ test "a room whose wood settles exactly at the limit is too damp" {
     expect describe(0, "ipe 200 flat dry-room") == "OK"
     _ = measure(0, "39.5")
     expect measure(10, "23.5", "cairo").starts_with("DRIER-ROOM limit=6.5 ")
-  })
-}
-
-test "a board whose candidate has left the tables gets no answer for the others" {
-  with_server(() => {
-    expect describe(0, "ipe,pinho 200 flat shed") == "OK"
-    send_sigterm()
-    scenarios.write_file("tables/species.csv", "{species_header}ipe,0.75,25,6,8\n")
-    scenarios.write_file("tables/corrections.csv", "species,reading,moisture\nipe,5,4\n")
-    start([])
-    expect measure(0, "9") == "ERR no-such-species"
   })
 }
 

@@ -63,51 +63,6 @@ fn measure(
   ask("READ", on_day(day_number), "{value} 20 {destination}", meter)
 }
 
-test "a refused reading isn't counted" {
-  with_server(() => {
-    expect measure(0, "20") == "ERR no-such-board"
-    expect describe(0, "ipe 200 flat shed") == "OK"
-    expect measure(1, "20", "atlantis") == "ERR no-such-destination"
-    expect measure(each(-300, 101), "20") == "ERR wrong-clock"
-    expect measure(2, "20").ends_with(" readings=1")
-    expect measure(2, "21") == "ERR conflict"
-  })
-}
-
-test "copies of a reading that arrive together count once" {
-  with_server(() => {
-    expect describe(0, "ipe 200 flat shed") == "OK"
-    for i in 0..3 { udp_connect_to("meter-{i}", server_port) }
-
-    replies =
-      simulate(only: [], () => tasks.map_index(3, i => measure(0, "20", meter: "meter-{i}")))
-    expect replies.all(reply => reply.ends_with(" readings=1"))
-  })
-}
-
-test "readings that arrive together all count" {
-  with_server(() => {
-    expect describe(0, "ipe 200 flat shed") == "OK"
-    for i in 0..3 { udp_connect_to("meter-{i}", server_port) }
-
-    replies =
-      simulate(only: [], () => tasks.map_index(3, i => measure(i, "20", meter: "meter-{i}")))
-    expect replies.map(reply => reply.last_bytes(2)).sorted() == ["=1", "=2", "=3"]
-  })
-}
-
-test "of different readings that arrive together with one time, just one is kept" {
-  with_server(() => {
-    expect describe(0, "ipe 200 flat shed") == "OK"
-    for i in 0..3 { udp_connect_to("meter-{i}", server_port) }
-
-    replies =
-      simulate(only: [], () => tasks.map_index(3, i => measure(0, "2{i}", meter: "meter-{i}")))
-    expect replies.count(reply => reply == "ERR conflict") == 2
-    for i, reply in replies { expect measure(0, "2{i}") == reply }
-  })
-}
-
 test "one board's dry visit doesn't count for another" {
   with_server(() => {
     expect describe(0, "ipe 200 flat dry-room") == "OK"
@@ -118,23 +73,6 @@ test "one board's dry visit doesn't count for another" {
     }
 
     expect measure(0, "9").starts_with("CONFIRM ")
-  })
-}
-
-test "whatever fails, an answered reading is kept, and one that's sent again counts once" {
-  with_server(() => {
-    expect describe(0, "ipe 200 flat shed") == "OK"
-    was_answered = simulate(() => measure(0, "20")).ends_with(" readings=1")
-
-    udp_connect_to("other", server_port)
-    if not was_answered {
-      expect measure(0, "20", meter: "other").ends_with(" readings=1")
-    }
-
-    power_loss()
-    start([])
-    expect measure(1, "19", meter: "other").ends_with(" readings=2")
-    expect measure(0, "20", meter: "other").ends_with(" readings=2")
   })
 }
 

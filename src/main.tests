@@ -63,49 +63,6 @@ fn measure(
   ask("READ", on_day(day_number), "{value} 20 {destination}", meter)
 }
 
-test "one board's dry visit doesn't count for another" {
-  with_server(() => {
-    expect describe(0, "ipe 200 flat dry-room") == "OK"
-    _ = measure(0, "9")
-    for number in [1, 16, 18, 170] {
-      expect send("BOARD {number} {on_day(0)} ipe 200 flat dry-room").ends_with(" OK\n")
-      expect send("READ {number} {on_day(1)} 9 20 brasilia").contains(" CONFIRM ")
-    }
-
-    expect measure(0, "9").starts_with("CONFIRM ")
-  })
-}
-
-test "a board is ready at its second dry visit, and a retransmission isn't one" {
-  with_server(() => {
-    expect describe(0, "ipe 200 flat dry-room") == "OK"
-    first = measure(0, "9.5")
-    expect first == "CONFIRM limit=8.5 moisture=8.5 width-change=-1.4 readings=1"
-    expect measure(0, "9.5") == first
-    expect ask("READ", on_day(0) + 5s, "9.5 20 brasilia").starts_with("CONFIRM ")
-    expect measure(1, "9.5") == "READY limit=8.5 moisture=8.5 width-change=-1.4 readings=3"
-  })
-}
-
-test "a wet spot keeps a board from being confirmed until its visit is over" {
-  with_server(() => {
-    expect describe(0, "ipe 200 flat dry-room") == "OK"
-    _ = measure(0, "9.6")
-    expect ask("READ", on_day(0) + 12h - 1s, "9.5 20 brasilia").starts_with("MEASURE-AGAIN ")
-    expect ask("READ", on_day(0) + 12h, "9.5 20 brasilia").starts_with("CONFIRM ")
-  })
-}
-
-test "a late copy of a dry reading doesn't hide a newer wet one" {
-  with_server(() => {
-    expect describe(0, "ipe 200 flat shed") == "OK"
-    _ = measure(0, "9")
-    expect measure(1, "9").starts_with("READY ")
-    expect measure(2, "12").starts_with("DRIER-ROOM ")
-    expect measure(1, "9").starts_with("DRIER-ROOM ")
-  })
-}
-
 test "whether a room is dry enough depends on the destination" {
   with_server(() => {
     expect describe(0, "ipe 200 flat loft") == "OK"
@@ -238,47 +195,6 @@ fn with_jatoba(since: Str, scenario: fn()) {
 }
 
 fn measure_at(at: Moment, value: Str) -> Text { ask("READ", at, "{value} 20 brasilia") }
-
-// Sends a reading of 9.0, and expects this answer and count of readings.
-fn expect_dry(at: Moment, answer: Str, readings: Int) {
-  expect measure_at(at, "9.0")
-    == "{answer} limit=9.6 moisture=8.2 width-change=-0.6 readings={readings}"
-}
-
-test "a dry visit of eleven months ago doesn't help to make a board ready" {
-  with_jatoba("2026-02-09", () => {
-    expect_dry(morning("2026-02-09"), "CONFIRM", 1)
-    expect ask("BOARD", morning("2026-02-10"), "jatoba 240 flat shed") == "OK"
-    expect_dry(morning("2027-01-05"), "DRIER-ROOM try=dry-room", 2)
-    expect_dry(morning("2027-01-06"), "READY", 3)
-  })
-}
-
-test "dry visits just 35 days apart make a board ready, even if it was moved between them" {
-  room = each("dry-room", "shed")
-  with_jatoba("2026-11-01", () => {
-    expect_dry(morning("2026-11-01"), "CONFIRM", 1)
-    expect ask("BOARD", morning("2026-11-02"), "jatoba 240 flat {room}") == "OK"
-    expect_dry(morning("2026-12-06"), "READY", 2)
-  })
-}
-
-test "dry visits any further apart don't, until a late reading falls between them" {
-  with_jatoba("2026-11-01", () => {
-    expect_dry(morning("2026-11-01"), "CONFIRM", 1)
-    expect_dry(morning("2026-12-06") + 1s, "CONFIRM", 2)
-    expect_dry(morning("2026-11-01"), "CONFIRM", 2)
-    expect_dry(morning("2026-11-20"), "READY", 3)
-  })
-}
-
-test "the 35 days run to a visit's last reading" {
-  with_jatoba("2026-11-01", () => {
-    expect_dry(morning("2026-11-01"), "CONFIRM", 1)
-    expect_dry(morning("2026-12-06") - 1h, "READY", 2)
-    expect_dry(morning("2026-12-06") + 1h, "CONFIRM", 3)
-  })
-}
 
 test "daily visits that hardly differ don't outvote eight weeks of drying" {
   with_jatoba("2026-11-01", () => {

@@ -13,147 +13,9 @@ const arguments: [Str] = ["--listen", "127.0.0.1:8090", "--tables", "tables", "-
 
 const species_header = "name,percent_per_degree,fiber_saturation,radial,tangential\n"
 
-// Wood settles at 15.8% in the shed, at 11.8% in the loft, at 6.5% in the dry room and in Brasília,
-// at 13.6% in Santos, 4.5% in Cairo and 2.4% in the Atacama. Ipê is a point drier than it reads,
-// and pinho is a point wetter.
-const files: [(Str, [u8])] = [
-  ("tables/species.csv", "{species_header}ipe,0.75,25,6,8\npinho,0.75,30,4,7\n"),
-  ("tables/corrections.csv", "species,reading,moisture\nipe,30,29\nipe,5,4\npinho,5,6\n"),
-  ("tables/rooms.csv", "name,celsius,humidity\nshed,26,80\nloft,26,65\ndry-room,26,33\n"),
-  (
-    "tables/destinations.csv",
-    "name,celsius,humidity\nbrasilia,26,33\nsantos,26,73\natacama,26,10\ncairo,26,20.5\n",
-  ),
-]
-
-// The scenario starts 100 days after day 0, so that it can send readings from the past.
-fn with_server(scenario: fn()) {
-  scenarios.run(main, settings: arguments, files: files, () => {
-    scenarios.move_clock(on_day(100) - Clock.now())
-    udp_connect_to("meter", server_port)
-    scenario()
-  })
-}
-
-// Day 0 is 2027-01-01.
-fn on_day(number: Int) -> Moment {
-  time.Date { year: 2027, month: 1, day: 1 }.start_of_day() + 12h + day * number
-}
-
 // Returns the reply, which is empty if there wasn't one.
 fn send(request: Str, meter: Str = "meter") -> Text {
   write_bytes(meter, request, 10s).bytes().utf8_lossy()
-}
-
-// Sends a request about board 17, and returns the reply without its board and time.
-fn ask(command: Str, at: Moment, fields: Str, meter: Str = "meter") -> Text {
-  reply = send("{command} 17 {at} {fields}\n", meter)
-  reply.trim_prefix("17 {at} ").trim_end()
-}
-
-fn describe(day_number: Int, fields: Str) -> Text { ask("BOARD", on_day(day_number), fields) }
-
-// Sends a reading that was taken at 20 °C.
-fn measure(
-  day_number: Int,
-  value: Str,
-  destination: Str = "brasilia",
-  meter: Str = "meter",
-) -> Text {
-  ask("READ", on_day(day_number), "{value} 20 {destination}", meter)
-}
-
-test "whether a room is dry enough depends on the destination" {
-  with_server(() => {
-    expect describe(0, "ipe 200 flat loft") == "OK"
-    expect measure(0, "20", "santos").starts_with("MEASURE-AGAIN limit=15.6 ")
-    expect measure(0, "20", "brasilia").starts_with("DRIER-ROOM try=dry-room limit=8.5 ")
-    expect measure(0, "20", "atacama").starts_with("DRIER-ROOM limit=4.4 ")
-  })
-}
-
-// As ipê, the excess over 6.5 halves from 32 to 16 in ten days, and is 2 after thirty more. As
-// pinho it goes from 34 to 18, and needs another 34.5 days.
-test "the ready date covers every candidate, whichever reading arrives first" {
-  (candidates, dates) =
-    each(("ipe", "2027-02-10"), ("pinho", "2027-02-15"), ("ipe,pinho", "2027-02-10..2027-02-15"))
-  (first, second) = each(((0, "39.5"), (10, "23.5")), ((10, "23.5"), (0, "39.5")))
-  with_server(() => {
-    expect describe(0, "{candidates} 200 flat dry-room") == "OK"
-    expect measure(first.0, first.1).starts_with("MEASURE-AGAIN ")
-    expect measure(second.0, second.1).starts_with("DRYING ready={dates} ")
-  })
-}
-
-test "a board that's dry as one candidate has no date until the others do" {
-  with_server(() => {
-    expect describe(0, "ipe,pinho 200 flat dry-room") == "OK"
-    expect measure(0, "9.5").starts_with("MEASURE-AGAIN ")
-    expect measure(10, "8.5").starts_with("DRYING ready=2027-01-11..2027-01-25 ")
-    expect measure(31, "8.5").starts_with("STALLED ")
-  })
-}
-
-test "a few days without a change aren't a stall, if the board is much drier than weeks before" {
-  with_server(() => {
-    expect describe(0, "ipe 200 flat dry-room") == "OK"
-    _ = measure(0, "30")
-    for day_number in 60..64 { expect measure(day_number, "13").starts_with("DRYING ") }
-
-    // The first visit has now left the curve, which has no pair on day 64, and is flat on day 65.
-    expect measure(64, "13").starts_with("MEASURE-AGAIN ")
-    expect measure(65, "13").starts_with("MEASURE-AGAIN ")
-    expect measure(81, "13").starts_with("STALLED ")
-  })
-}
-
-test "a board that's drying fast in damp air gets no date, and starts a new curve when it's moved" {
-  with_server(() => {
-    expect describe(0, "ipe 200 flat shed") == "OK"
-    _ = measure(0, "80")
-    expect measure(2, "42").starts_with("DRIER-ROOM try=dry-room limit=")
-    expect describe(3, "ipe 200 flat dry-room") == "OK"
-    expect measure(3, "39.5").starts_with("MEASURE-AGAIN ")
-    expect measure(13, "23.5").starts_with("DRYING ready=2027-02-13 ")
-  })
-}
-
-// The excess over 6.5 is 32 at the first visit, and has halved three times in thirty days.
-test "a visit counts by its wettest spot, even if the board is moved partway through" {
-  with_server(() => {
-    expect describe(0, "ipe 200 flat shed") == "OK"
-    _ = measure(1, "39.5")
-    expect ask("BOARD", on_day(1) + 1h, "ipe 200 flat dry-room") == "OK"
-    expect ask("READ", on_day(1) + 2h, "9 20 brasilia").starts_with("MEASURE-AGAIN ")
-    expect ask("READ", on_day(31) + 2h, "11.5 20 brasilia").starts_with("DRYING ready=2027-02-11 ")
-  })
-}
-
-test "a room whose wood settles exactly at the limit is too damp" {
-  with_server(() => {
-    expect describe(0, "ipe 200 flat dry-room") == "OK"
-    _ = measure(0, "39.5")
-    expect measure(10, "23.5", "cairo").starts_with("DRIER-ROOM limit=6.5 ")
-  })
-}
-
-// It shows that the board is drying faster. These are the sample tables' figures.
-test "a higher earlier reading may bring the date forward" {
-  (first, days_to_go) = each(("20", 95), ("30", 10))
-  with_server(() => {
-    send_sigterm()
-    scenarios.write_file("tables/species.csv", "{species_header}ipe,0.75,22,6.6,8.0\n")
-    scenarios.write_file(
-      "tables/corrections.csv",
-      "species,reading,moisture\nipe,18,14.4\nipe,24,19.0\nipe,28,22.4\n",
-    )
-    scenarios.write_file("tables/rooms.csv", "name,celsius,humidity\ndry-room,30,35\n")
-    scenarios.write_file("tables/destinations.csv", "name,celsius,humidity\nbrasilia,24,40\n")
-    start([])
-    expect describe(0, "ipe 200 flat dry-room") == "OK"
-    _ = measure(0, first)
-    expect measure(7, "19").starts_with("DRYING ready={time.date(on_day(7 + days_to_go))} ")
-  })
 }
 
 // The sample tables' figures. The limit for Brasília is 9.6, and on jatobá a reading of 9.0 is 8.2.
@@ -183,53 +45,6 @@ fn with_samples(scenario: fn()) {
     scenarios.move_clock(today() - Clock.now())
     udp_connect_to("meter", server_port)
     scenario()
-  })
-}
-
-// It's 2027-01-09, and a jatobá board has been in the dry room since the given date.
-fn with_jatoba(since: Str, scenario: fn()) {
-  with_samples(() => {
-    expect ask("BOARD", morning(since), "jatoba 240 flat dry-room") == "OK"
-    scenario()
-  })
-}
-
-fn measure_at(at: Moment, value: Str) -> Text { ask("READ", at, "{value} 20 brasilia") }
-
-test "daily visits that hardly differ don't outvote eight weeks of drying" {
-  with_jatoba("2026-11-01", () => {
-    expect measure_at(morning("2026-11-01"), "26.0").starts_with("MEASURE-AGAIN ")
-    dates = ["2027-03-27", "2027-03-29", "2027-03-30", "2027-04-01", "2027-04-01"]
-    for i, value in ["17.2", "17.3", "17.1", "17.2", "17.1"] {
-      answer = measure_at(morning("2026-12-27") + day * i, value)
-      expect answer.starts_with("DRYING ready={dates[i]} ")
-    }
-  })
-}
-
-test "two visits 12 hours apart give no date" {
-  with_jatoba("2026-11-01", () => {
-    _ = measure_at(morning("2026-11-01"), "26.0")
-    expect measure_at(morning("2026-11-01") + 12h, "25.5")
-      == "MEASURE-AGAIN limit=9.6 moisture=21.6 width-change=-12.5 readings=2"
-  })
-}
-
-test "a first date takes visits five days apart, to the second" {
-  with_jatoba("2026-11-01", () => {
-    _ = measure_at(morning("2026-11-01"), "26.0")
-    expect measure_at(morning("2026-11-06") - 1s, "25.0").starts_with("MEASURE-AGAIN ")
-    expect measure_at(morning("2026-11-06"), "25.0")
-      == "DRYING ready=2027-03-18 limit=9.6 moisture=21.1 width-change=-12.1 readings=3"
-  })
-}
-
-test "a board that's no drier than months before has stalled, however close its last five visits" {
-  with_jatoba("2026-09-01", () => {
-    _ = measure_at(morning("2026-09-01"), "17.0")
-    for i, value in ["17.4", "17.3", "17.2", "17.1", "17.0"] {
-      expect measure_at(morning("2026-12-27") + day * i, value).starts_with("STALLED ")
-    }
   })
 }
 

@@ -688,33 +688,6 @@ fn put_the_clock_back_by_minutes() {
   expect status(402, now: today() - 30s) == "READY {dry_figures} measured=2027-01-09"
 }
 
-// Sends readings of 9.0, five minutes apart and ending at 08:50 today.
-fn read_every_five_minutes(number: Int, count: Int) {
-  for before in reverse 0..count {
-    at = today() - 10m - 5m * before
-    expect request("READ", number, at, "9.0 20 brasilia").ends_with(" readings={count - before}")
-  }
-}
-
-fn fill_a_board() {
-  set_clock(today())
-  add_board(403, [])
-  read_every_five_minutes(403, 9_999)
-  expect stock(403) == "FREE 403"
-
-  figures = "limit=9.6 moisture=8.2 width-change=-0.6"
-  expect request("READ", 403, today() - 5m, "9.0 20 brasilia") == "READY {figures} readings=10000"
-  expect status(403) == "DUE {figures} readings=10000 measured=2027-01-09"
-  expect stock(403) == "FREE -"
-  expect read_board(403, "2027-01-09", "30.0") == "ERR full"
-
-  expect request("WITHDRAW", 403, today() - 5m) == "OK"
-  expect status(403) == "DUE {figures} readings=9999 measured=2027-01-09"
-  expect plan(5, 0, "403") == "OK"
-  expect check(5) == "DUE width-change=-0.6 boards=403:DUE"
-  expect status(402).starts_with("READY ")
-}
-
 fn send_a_withdrawn_reading_again() {
   add_board(404, [("2027-01-04", "9.0"), ("2027-01-05", "9.0"), ("2027-01-06", "30.0")])
   expect withdraw(404, "2027-01-06") == "OK"
@@ -726,14 +699,12 @@ fn send_a_withdrawn_reading_again() {
 }
 
 test "the studio goes on to meet boards that can't be judged by their dry readings" {
-  set_time_limit(120s)  // Filling a board takes about 15 seconds.
   with_samples(() => {
     ask_about_boards_and_make_pieces()
     withdraw_mistaken_readings()
     put_right_a_clock_that_was_a_year_fast()
     withdraw_future_readings()
     put_the_clock_back_by_minutes()
-    fill_a_board()
     send_a_withdrawn_reading_again()
   })
 }

@@ -127,3 +127,41 @@ pub fn measure(
 ) -> Text {
   request("READ", number, at, "{value} {celsius} {destination}", meter)
 }
+
+pub fn withdraw(number: Int, at: Moment, meter: Str = "meter") -> Text {
+  request("WITHDRAW", number, at, "", meter)
+}
+
+// Sends a piece for Brasília, whose time is that many minutes into the hour before `today`.
+pub fn plan(number: Int, minute: Int, boards: Str, meter: Str = "meter") -> Text {
+  request("PIECE", number, today - 1h + 1m * minute, "brasilia {boards}", meter)
+}
+
+pub fn status(number: Int, destination: Str = "brasilia") -> Text {
+  request("STATUS", number, Clock.now(), destination)
+}
+
+pub fn check(number: Int) -> Text { request("CHECK", number, Clock.now()) }
+
+pub fn stock(first: Int, destination: Str = "brasilia") -> Text {
+  request("STOCK", first, Clock.now(), destination)
+}
+
+// Boards for a server that has the sample tables
+
+// Describes a board as of 2026-10-01, and sends its readings, each of which is a date and a value.
+pub fn add_board(
+  number: Int,
+  readings: [(Str, Str)],
+  room: Str = "dry-room",
+  species: Str = "jatoba",
+) {
+  expect describe(number, morning("2026-10-01"), "{species} 240 flat {room}") == "OK"
+  for (date, value) in readings {
+    expect measure(number, morning(date), value).contains(" readings=")
+  }
+}
+
+// These make a board READY, with these figures.
+pub const dry_lately: [(Str, Str)] = [("2027-01-04", "9.0"), ("2027-01-05", "9.0")]
+pub const dry_figures = "limit=9.6 moisture=8.2 width-change=-0.6 readings=2"

@@ -655,39 +655,6 @@ fn read_with_fast_clock(number: Int, date: Str) {
   set_clock(today())
 }
 
-fn put_right_a_clock_that_was_a_year_fast() {
-  add_board(401, [])
-  set_clock(morning("2028-01-09"))
-  _ = read_board(401, "2028-01-08", "9.0")
-  expect read_board(401, "2028-01-09", "9.0") == "READY {dry_figures}"
-
-  set_clock(today())
-  refusal = "ERR future-reading board=401 at=2028-01-09T09:00:00Z"
-  expect read_board(401, "2027-01-09", "30.0") == refusal
-  expect status(401) == refusal
-  expect stock(400) == "FREE -"
-  expect plan(4, 0, "401") == "OK"
-  expect check(4) == refusal
-}
-
-fn withdraw_future_readings() {
-  expect withdraw(401, "2028-01-07") == "ERR wrong-clock"
-  for _ in 0..2 { expect withdraw(401, "2028-01-09") == "OK" }
-
-  expect status(401) == "ERR future-reading board=401 at=2028-01-08T09:00:00Z"
-  expect withdraw(401, "2028-01-08") == "OK"
-  expect status(401) == "DUE readings=0"
-  expect read_board(401, "2027-01-09", "30.0")
-    == "MEASURE-AGAIN limit=9.6 moisture=25.8 width-change=-13.7 readings=1"
-}
-
-fn put_the_clock_back_by_minutes() {
-  add_board(402, [("2027-01-08", "9.0")])
-  expect request("READ", 402, today() + 9m, "9.0 20 brasilia") == "READY {dry_figures}"
-  expect status(402, now: today() - 2m) == "ERR future-reading board=402 at=2027-01-09T09:09:00Z"
-  expect status(402, now: today() - 30s) == "READY {dry_figures} measured=2027-01-09"
-}
-
 fn send_a_withdrawn_reading_again() {
   add_board(404, [("2027-01-04", "9.0"), ("2027-01-05", "9.0"), ("2027-01-06", "30.0")])
   expect withdraw(404, "2027-01-06") == "OK"
@@ -702,58 +669,7 @@ test "the studio goes on to meet boards that can't be judged by their dry readin
   with_samples(() => {
     ask_about_boards_and_make_pieces()
     withdraw_mistaken_readings()
-    put_right_a_clock_that_was_a_year_fast()
-    withdraw_future_readings()
-    put_the_clock_back_by_minutes()
     send_a_withdrawn_reading_again()
-  })
-}
-
-test "a future reading's time is given in UTC, with its fraction, and will do to withdraw it" {
-  (sent, shown) = each(
-    ("2028-01-09T06:00:00.000-03:00", "2028-01-09T09:00:00Z"),
-    ("2028-01-09T09:00:00.500Z", "2028-01-09T09:00:00.5Z"),
-    ("2028-01-09T09:00:00.000001Z", "2028-01-09T09:00:00.000001Z"),
-  )
-  with_samples(() => {
-    add_board(1, [])
-    set_clock(morning("2028-01-09"))
-    expect send("READ 1 {sent} 9.0 20 brasilia").contains(" CONFIRM ")
-    expect status(1) == "ERR future-reading board=1 at={shown}"
-    expect send("WITHDRAW 1 {shown}") == "1 {shown} OK\n"
-  })
-}
-
-test "a future reading is the last reason to refuse READ or STATUS, and no reason for BOARD" {
-  with_samples(() => {
-    add_board(1, dry_lately, room: "loft")
-    read_with_fast_clock(1, "2027-02-01")
-    expect read_board(1, "2027-02-01", "9.0") == "ERR wrong-clock"
-    expect read_board(1, "2027-01-05", "8.0") == "ERR conflict"
-    expect request("READ", 1, today(), "9.0 20 atlantis") == "ERR no-such-destination"
-    expect status(1, "atlantis") == "ERR no-such-destination"
-
-    replace_table("rooms.csv", rooms_without_loft)
-    expect read_board(1, "2027-01-06", "9.0") == "ERR no-such-room"
-    expect status(1) == "ERR no-such-room"
-
-    move_board(1, today(), "dry-room")
-    expect read_board(1, "2027-01-05", "9.0")
-      == "ERR future-reading board=1 at=2027-02-01T09:00:00Z"
-  })
-}
-
-test "a future reading holds up just its own board, until the server's clock catches up" {
-  with_samples(() => {
-    for number in 1..=4 { add_board(number, dry_lately) }
-
-    read_with_fast_clock(2, "2027-01-20")
-    read_with_fast_clock(3, "2027-02-01")
-    expect stock(0) == "FREE 1,4"
-    expect plan(1, 0, "3,2,1") == "OK"
-    expect check(1) == "ERR future-reading board=2 at=2027-01-20T09:00:00Z"
-    expect check(1, morning("2027-01-20")) == "ERR future-reading board=3 at=2027-02-01T09:00:00Z"
-    expect check(1, morning("2027-02-01")).starts_with("READY ")
   })
 }
 

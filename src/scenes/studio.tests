@@ -165,3 +165,14 @@ pub fn add_board(
 // These make a board READY, with these figures.
 pub const dry_lately: [(Str, Str)] = [("2027-01-04", "9.0"), ("2027-01-05", "9.0")]
 pub const dry_figures = "limit=9.6 moisture=8.2 width-change=-0.6 readings=2"
+
+// Sends a reading of 9.0 while the server's clock is as fast as the meter's, and puts it back.
+pub fn measure_with_fast_clock(number: Int, date: Str) {
+  set_clock(morning(date))
+  expect measure(number, morning(date), "9.0").contains(" readings=")
+  set_clock(today)
+}
+
+pub const without_loft: List<(Text, Text)> = [
+  ("rooms.csv", "{places_header}shed,26,80\ndry-room,30,35\n"),
+]

@@ -416,268 +416,3 @@ test "a table goes from STOCK to READY as README.md shows" {
     }
   })
 }
-
-fn withdraw(number: Int, date: Str, meter: Str = "meter") -> Text {
-  request("WITHDRAW", number, morning(date), "", meter)
-}
-
-fn read_board(number: Int, date: Str, value: Str, meter: Str = "meter") -> Text {
-  request("READ", number, morning(date), "{value} 20 brasilia", meter)
-}
-
-const four_good_weeks: [(Str, Str)] = [
-  ("2026-12-08", "24.0"),
-  ("2026-12-15", "21.0"),
-  ("2026-12-22", "18.5"),
-  ("2026-12-29", "16.5"),
-]
-
-const after_fifth_week =
-  "DRYING ready=2027-02-03 limit=9.6 moisture=13.0 width-change=-5.0 readings=5"
-
-fn withdraw_a_nail() {
-  add_board(301, four_good_weeks)
-  expect read_board(301, "2027-01-05", "51.4").starts_with("STALLED ")
-  for _ in 0..2 {
-    expect send("WITHDRAW 301 2027-01-05T09:00:00Z") == "301 2027-01-05T09:00:00Z OK\n"
-  }
-
-  expect status(301)
-    == "DRYING ready=2027-02-01 limit=9.6 moisture=14.2 width-change=-6.1 readings=4 measured=2026-12-29"
-  expect read_board(301, "2027-01-06", "15.0") == after_fifth_week
-}
-
-fn withdraw_every_reading() {
-  add_board(302, dry_lately)
-  expect stock(300) == "FREE 302"
-  expect send("WITHDRAW 302 2027-01-04T06:00:00-03:00") == "302 2027-01-04T06:00:00-03:00 OK\n"
-  expect status(302)
-    == "CONFIRM limit=9.6 moisture=8.2 width-change=-0.6 readings=1 measured=2027-01-05"
-  expect stock(300) == "FREE -"
-  expect withdraw(302, "2027-01-05") == "OK"
-  expect status(302) == "DUE readings=0"
-}
-
-fn withdraw_in_a_piece() {
-  add_board(303, [("2027-01-04", "9.0"), ("2027-01-05", "9.0"), ("2027-01-06", "30.0")])
-  expect plan(3, 0, "303") == "OK"
-  expect check(3) == "MEASURE-AGAIN width-change=-13.7 boards=303:MEASURE-AGAIN"
-  expect withdraw(303, "2027-01-06") == "OK"
-  expect check(3) == "READY width-change=-0.6 boards=303:READY"
-  expect stock(300) == "FREE -"
-}
-
-fn withdraw_the_only_fresh_reading() {
-  add_board(304, [("2026-12-01", "9.0"), ("2026-12-02", "9.0"), ("2027-01-05", "9.0")])
-  expect status(304).starts_with("READY ")
-  expect withdraw(304, "2027-01-05") == "OK"
-  expect status(304) == "DUE {dry_figures} measured=2026-12-02"
-}
-
-fn send_bad_withdrawals() {
-  expect withdraw(399, "2027-01-05") == "ERR no-such-board"
-  expect request("WITHDRAW", 301, morning("2027-01-06") + 1s) == "ERR no-such-reading"
-  expect withdraw(301, "2025-01-06") == "ERR wrong-clock"
-  expect request("WITHDRAW", 301, morning("2027-01-06"), "15.0") == "ERR bad-fields"
-}
-
-fn ask_about_withdrawals_after_a_kill() {
-  scenarios.kill()
-  start([])
-  expect status(301) == "{after_fifth_week} measured=2027-01-06"
-  expect status(302) == "DUE readings=0"
-  expect check(3) == "READY width-change=-0.6 boards=303:READY"
-}
-
-fn withdraw_mistaken_readings() {
-  withdraw_a_nail()
-  withdraw_every_reading()
-  withdraw_in_a_piece()
-  withdraw_the_only_fresh_reading()
-  send_bad_withdrawals()
-  ask_about_withdrawals_after_a_kill()
-}
-
-test "the studio goes on to withdraw its mistaken readings" {
-  with_samples(() => {
-    ask_about_boards_and_make_pieces()
-    withdraw_mistaken_readings()
-  })
-}
-
-test "a late copy of a withdrawn reading is refused, and doesn't count" {
-  with_samples(() => {
-    add_board(1, dry_lately)
-    expect withdraw(1, "2027-01-05") == "OK"
-    expect read_board(1, "2027-01-05", "9.0") == "ERR withdrawn"
-    expect read_board(1, "2027-01-05", "8.0") == "ERR conflict"
-    expect status(1)
-      == "CONFIRM limit=9.6 moisture=8.2 width-change=-0.6 readings=1 measured=2027-01-04"
-  })
-}
-
-test "that copy is also refused if the board has no other readings" {
-  room = each("dry-room", "shed")
-  with_samples(() => {
-    add_board(1, [("2027-01-05", "9.0")], room)
-    expect withdraw(1, "2027-01-05") == "OK"
-    expect read_board(1, "2027-01-05", "9.0") == "ERR withdrawn"
-    expect read_board(1, "2027-01-06", "9.0").ends_with(" readings=1")
-  })
-}
-
-test "that copy is refused after its clock, and before its names or a future reading" {
-  with_samples(() => {
-    add_board(1, dry_lately, room: "loft")
-    expect withdraw(1, "2027-01-05") == "OK"
-    read_with_fast_clock(1, "2027-02-01")
-    expect read_board(1, "2027-01-05", "9.0") == "ERR withdrawn"
-    expect request("READ", 1, morning("2027-01-05"), "9.0 20 atlantis") == "ERR withdrawn"
-    replace_table("rooms.csv", rooms_without_loft)
-    expect read_board(1, "2027-01-05", "9.0") == "ERR withdrawn"
-
-    expect withdraw(1, "2027-02-01") == "OK"
-    expect read_board(1, "2027-02-01", "9.0") == "ERR wrong-clock"
-  })
-}
-
-test "WITHDRAW is refused for its clock, its board and then its reading, and isn't remembered" {
-  with_samples(() => {
-    expect request("WITHDRAW", 1, today() + each(11m, day * -367)) == "ERR wrong-clock"
-    expect withdraw(1, "2027-01-05") == "ERR no-such-board"
-    add_board(1, [("2027-01-04", "9.0")])
-    add_board(2, dry_lately)
-    expect withdraw(1, "2027-01-05") == "ERR no-such-reading"
-    expect read_board(1, "2027-01-05", "9.0") == "READY {dry_figures}"
-    expect stock(0) == "FREE 1,2"
-  })
-}
-
-test "a reading can be withdrawn while its board's room or candidate isn't in the tables" {
-  with_samples(() => {
-    add_board(1, dry_lately, room: "loft")
-    add_board(2, dry_lately, species: "ipe,jatoba")
-    scenarios.write_file("tables/species.csv", "{species_header}jatoba,0.75,23,4.5,8.5\n")
-    scenarios.write_file("tables/corrections.csv", "species,reading,moisture\njatoba,9,8.2\n")
-    replace_table("rooms.csv", rooms_without_loft)
-    for number in [1, 2] {
-      expect withdraw(number, "2027-01-04") == "OK"
-      move_board(number, today(), "dry-room")
-      expect status(number).starts_with("CONFIRM ")
-    }
-  })
-}
-
-// How wet a board read each week, and whether that was a mistake. Only level 0 is dry.
-type Weeks = List<(Level, Bool)> where it.size <= 6
-type Level = Int where 0 <= it <= 5
-
-test "a board is answered as its twin is, which never had the withdrawn readings" (weeks: Weeks) {
-  with_samples(() => {
-    for number in [1, 2] { add_board(number, [], species: "ipe,jatoba") }
-    times = List.filled_by(weeks.size, i => today() - day * 7 * (weeks.size - i))
-    for i, (level, is_mistaken) in weeks {
-      fields = "{9 + 3 * level} 20 brasilia"
-      _ = request("READ", 1, times[i], fields)
-      if not is_mistaken { _ = request("READ", 2, times[i], fields) }
-    }
-
-    for i, (_, is_mistaken) in weeks {
-      if is_mistaken { expect request("WITHDRAW", 1, times[i]) == "OK" }
-    }
-
-    expect status(1) == status(2)
-    expect stock(0)[..] is "FREE -" | "FREE 1,2"
-    expect read_board(1, "2027-01-08", "12.0") == read_board(2, "2027-01-08", "12.0")
-  })
-}
-
-test "a reading stays withdrawn when copies of it and of its withdrawal arrive together" {
-  with_samples(() => {
-    add_board(1, [("2027-01-04", "9.0"), ("2027-01-05", "9.0"), ("2027-01-06", "30.0")])
-    for i in 0..4 { udp_connect_to("meter-{i}", server_port) }
-
-    replies = simulate(only: [], () => tasks.map_index(4, i => if i < 2 {
-      read_board(1, "2027-01-06", "30.0", "meter-{i}")
-    } else {
-      withdraw(1, "2027-01-06", "meter-{i}")
-    }))
-
-    counted = "MEASURE-AGAIN limit=9.6 moisture=25.8 width-change=-13.7 readings=3"
-    expect replies[..2].all(reply => reply == counted or reply == "ERR withdrawn")
-    expect replies[2] == "OK" and replies[3] == "OK"
-    expect status(1) == "READY {dry_figures} measured=2027-01-05"
-  })
-}
-
-test "a withdrawal that races its reading takes effect just if it gets OK" {
-  with_samples(() => {
-    add_board(1, [])
-    udp_connect_to("other", server_port)
-
-    replies = simulate(only: [], () => tasks.map_index(2, i => if i == 0 {
-      read_board(1, "2027-01-05", "9.0")
-    } else {
-      withdraw(1, "2027-01-05", "other")
-    }))
-
-    expect replies[0].starts_with("CONFIRM ")
-    if replies[1] == "OK" {
-      expect status(1) == "DUE readings=0"
-    } else {
-      expect replies[1] == "ERR no-such-reading" and status(1).starts_with("CONFIRM ")
-    }
-  })
-}
-
-test "whatever fails, a withdrawal that got OK is kept, and one can be sent again" {
-  with_samples(() => {
-    add_board(1, dry_lately)
-    reply = simulate(() => send("WITHDRAW 1 {morning("2027-01-05")}"))
-
-    udp_connect_to("other", server_port)
-    if not reply.ends_with(" OK\n") { expect withdraw(1, "2027-01-05", "other") == "OK" }
-
-    power_loss()
-    start([])
-    expect read_board(1, "2027-01-05", "9.0", "other") == "ERR withdrawn"
-    expect read_board(1, "2027-01-04", "9.0", "other")
-      == "CONFIRM limit=9.6 moisture=8.2 width-change=-0.6 readings=1"
-  })
-}
-
-fn set_clock(now: Moment) { scenarios.move_clock(now - Clock.now()) }
-
-// Sends a reading of 9.0 while the server's clock is as fast as the meter's.
-fn read_with_fast_clock(number: Int, date: Str) {
-  set_clock(morning(date))
-  expect read_board(number, date, "9.0").contains(" readings=")
-  set_clock(today())
-}
-
-fn send_a_withdrawn_reading_again() {
-  add_board(404, [("2027-01-04", "9.0"), ("2027-01-05", "9.0"), ("2027-01-06", "30.0")])
-  expect withdraw(404, "2027-01-06") == "OK"
-  expect read_board(404, "2027-01-06", "30.0") == "ERR withdrawn"
-  expect read_board(404, "2027-01-06", "29.0") == "ERR conflict"
-  expect status(404) == "READY {dry_figures} measured=2027-01-05"
-  expect read_board(404, "2027-01-07", "30.0")
-    == "MEASURE-AGAIN limit=9.6 moisture=25.8 width-change=-13.7 readings=3"
-}
-
-test "the studio goes on to meet boards that can't be judged by their dry readings" {
-  with_samples(() => {
-    ask_about_boards_and_make_pieces()
-    withdraw_mistaken_readings()
-    send_a_withdrawn_reading_again()
-  })
-}
-
-test "a saved reading that's over 366 days old still can't be withdrawn" {
-  with_samples(() => {
-    add_board(1, dry_lately)
-    set_clock(morning("2027-01-04") + day * 366 + 1s)
-    expect withdraw(1, "2027-01-04") == "ERR wrong-clock"
-    expect withdraw(1, "2027-01-05") == "OK"
-  })
-}

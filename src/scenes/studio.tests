@@ -176,3 +176,8 @@ pub fn measure_with_fast_clock(number: Int, date: Str) {
 pub const without_loft: List<(Text, Text)> = [
   ("rooms.csv", "{places_header}shed,26,80\ndry-room,30,35\n"),
 ]
+
+pub const with_jatoba_alone: List<(Text, Text)> = [
+  ("species.csv", "{species_header}jatoba,0.75,23,4.5,8.5\n"),
+  ("corrections.csv", "{corrections_header}jatoba,9,8.2\n"),
+]

@@ -127,76 +127,14 @@ fn ask_about_wet_boards() {
     == "DRIER-ROOM try=dry-room limit=9.6 moisture=22.0 width-change=-12.8 readings=1 measured=2026-11-01"
 }
 
-fn check(number: Int, now: Moment = today()) -> Text { question("CHECK", number, "", now) }
-
-fn stock(first: Int, destination: Str = "brasilia", now: Moment = today()) -> Text {
-  question("STOCK", first, destination, now)
-}
-
-fn plan_a_piece() {
-  add_board(8, drying)
-  add_board(9, drying, species: "ipe,peroba-rosa")
-  expect status(8).starts_with("DRYING ready=2027-02-25 ")
-  expect status(9).starts_with("DRYING ready=2027-02-15..2027-03-10 ")
-
-  expect stock(0) == "FREE 1,3,4"
-  expect plan(1, 0, "9,1,8") == "OK"
-  expect plan(1, 0, "1,8,9") == "OK"
-  expect check(1)
-    == "DRYING ready=2027-02-25..2027-03-10 width-change=-12.4..-12.2 boards=1:READY,8:DRYING,9:DRYING"
-  expect stock(0) == "FREE 3,4"
-  expect stock(5) == "FREE -"
-}
-
-fn pass_a_board_to_another_piece() {
-  expect plan(2, 1, "3,1") == "ERR taken"
-  expect plan(2, 2, "3,3") == "ERR bad-boards"
-  expect plan(2, 3, "3,99") == "ERR no-such-board"
-  expect check(2) == "ERR no-such-piece"
-
-  expect plan(1, 4, "1,2,8") == "OK"
-  expect check(1) == "DUE boards=1:READY,2:DUE,8:DRYING"
-  expect plan(2, 5, "9,7,6") == "OK"
-  expect check(2)
-    == "DRIER-ROOM try=dry-room width-change=-21.0..-20.8 boards=6:DUE,7:DRIER-ROOM,9:DRYING"
-  expect plan(1, 0, "9,1,8") == "ERR superseded"
-}
-
-fn check_a_piece_after_a_kill() {
-  expect plan(1, 6, "1,3") == "OK"
-  scenarios.kill()
-  start([])
-  expect check(1) == "READY width-change=-1.2 boards=1:READY,3:READY"
-  expect check(1, today() + 1s) == "DUE width-change=-1.2 boards=1:READY,3:DUE"
-
-  expect plan(1, 7, "-") == "OK"
-  expect check(1) == "EMPTY"
-  expect stock(0) == "FREE 1,3,4"
-}
-
-fn fifty_even_numbers(first: Int) -> Text { List.filled_by(50, i => "{first + 2 * i}").join(",") }
-
-fn list_more_boards_than_fit() {
-  for number in 100..=200 by 2 { add_board(number, dry_lately) }
-
-  expect stock(100) == "FREE {fifty_even_numbers(100)} next=200"
-  expect stock(101) == "FREE {fifty_even_numbers(102)}"
-}
-
 fn ask_about_boards_and_make_pieces() {
   ask_about_fresh_and_unmeasured_boards()
   ask_after_35_days()
   ask_after_a_week_in_doubtful_air()
   ask_about_wet_boards()
-  plan_a_piece()
-  pass_a_board_to_another_piece()
-  check_a_piece_after_a_kill()
-  list_more_boards_than_fit()
 }
 
-test "the studio asks about its boards, and makes pieces of them" {
-  with_samples(() => ask_about_boards_and_make_pieces())
-}
+test "the studio asks about its boards" { with_samples(() => ask_about_boards_and_make_pieces()) }
 
 test "CONFIRM lasts 35 days, or 7 if the board was moved after its reading" {
   (moved_after, lasts) = each((0s, day * 35), (1s, day * 7))
@@ -267,152 +205,5 @@ test "a question is answered from what's saved, even while nothing can be" {
     set_disk_fault(:full)
     expect request("READ", 1, today(), "20.0 20 brasilia") == "RETRY"
     expect status(1) == "READY {dry_figures} measured=2027-01-05"
-  })
-}
-
-// Sends a piece for Brasília, whose time is that many minutes into the last hour.
-fn plan(number: Int, minute: Int, boards: Str, meter: Str = "meter") -> Text {
-  request("PIECE", number, today() - 1h + 1m * minute, "brasilia {boards}", meter)
-}
-
-test "a piece's time has to be in range, and its destination in the tables" {
-  with_samples(() => {
-    expect request("PIECE", 1, today() + each(11m, day * -367), "brasilia -") == "ERR wrong-clock"
-    expect request("PIECE", 1, today(), "atlantis -") == "ERR no-such-destination"
-    expect plan(1, 0, "-") == "OK"
-  })
-}
-
-test "of pieces that arrive together and want one board, just one gets any of its boards" {
-  with_samples(() => {
-    for number in [0, 1, 2, 9] { add_board(number, []) }
-    for i in 0..3 { udp_connect_to("meter-{i}", server_port) }
-
-    replies = simulate(only: [], () => tasks.map_index(3, i => plan(i, 0, "{i},9", "meter-{i}")))
-    expect replies.sorted() == ["ERR taken", "ERR taken", "OK"]
-    for i, reply in replies {
-      expect plan(10 + i, 0, "{i}") == if reply == "OK" { "ERR taken" } else { "OK" }
-    }
-  })
-}
-
-test "whatever fails, a piece that got OK keeps its boards, and one can be sent again" {
-  with_samples(() => {
-    add_board(1, [])
-    reply = simulate(() => send("PIECE 1 {today() - 1h} brasilia 1"))
-
-    udp_connect_to("other", server_port)
-    if not reply.ends_with(" OK\n") { expect plan(1, 0, "1", "other") == "OK" }
-
-    power_loss()
-    start([])
-    expect plan(2, 1, "1", "other") == "ERR taken"
-  })
-}
-
-test "a board in a piece is described and read as any other" {
-  with_samples(() => {
-    add_board(1, [("2027-01-04", "9.0")])
-    expect plan(1, 0, "1") == "OK"
-    move_board(1, today(), "shed")
-    expect request("READ", 1, today(), "9.0 20 brasilia") == "READY {dry_figures}"
-    expect plan(2, 0, "1") == "ERR taken"
-  })
-}
-
-test "CHECK goes by the piece's own destination, and by its boards as they are now" {
-  with_samples(() => {
-    add_board(10, dry_lately)
-    add_board(9, [("2027-01-04", "12.0"), ("2027-01-05", "12.0")])
-    expect plan(1, 0, "10,9") == "OK"
-    expect check(1) == "MEASURE-AGAIN width-change=-3.4 boards=9:MEASURE-AGAIN,10:READY"
-
-    expect request("PIECE", 1, today(), "santos 10,9") == "OK"
-    expect check(1) == "READY width-change=8.9 boards=9:READY,10:READY"
-    _ = request("READ", 10, today(), "30.0 20 brasilia")
-    expect check(1).ends_with(" boards=9:READY,10:MEASURE-AGAIN")
-  })
-}
-
-test "CHECK is refused if any board's STATUS is" {
-  with_samples(() => {
-    add_board(1, dry_lately)
-    add_board(2, [], room: "loft")
-    expect plan(1, 0, "1,2") == "OK"
-    expect plan(2, 0, "-") == "OK"
-    expect request("CHECK", 1, today() + each(11m, day * -367)) == "ERR wrong-clock"
-
-    replace_table("rooms.csv", rooms_without_loft)
-    expect check(1) == "ERR no-such-room"
-    replace_table("destinations.csv", "name,celsius,humidity\nsantos,25,75\n")
-    expect check(1) == "ERR no-such-destination"
-    expect check(2) == "EMPTY"
-  })
-}
-
-test "STOCK goes by its destination and the server's clock" {
-  with_samples(() => {
-    expect stock(0, "atlantis") == "ERR no-such-destination"
-    expect request("STOCK", 0, today() + each(11m, day * -367), "brasilia") == "ERR wrong-clock"
-
-    add_board(0, [("2027-01-04", "12.0"), ("2027-01-05", "12.0")])
-    add_board(5, dry_lately, room: "shed")
-    add_board(999_999_999, dry_lately)
-    expect stock(0, "santos") == "FREE 0,5,999999999"
-    expect stock(5) == "FREE 5,999999999"
-    expect stock(0, now: today() + day * 4) == "FREE 999999999"
-    expect request("STOCK", 0, today(), "brasilia") == "FREE 999999999"
-  })
-}
-
-test "STOCK leaves out a board whose room or candidate has left the tables" {
-  with_samples(() => {
-    add_board(1, dry_lately, room: "loft")
-    add_board(2, dry_lately, species: "ipe,jatoba")
-    add_board(3, dry_lately)
-    expect stock(0) == "FREE 1,2,3"
-
-    scenarios.write_file("tables/species.csv", "{species_header}jatoba,0.75,23,4.5,8.5\n")
-    scenarios.write_file("tables/corrections.csv", "species,reading,moisture\njatoba,9,8.2\n")
-    replace_table("rooms.csv", rooms_without_loft)
-    expect stock(0) == "FREE 3"
-    expect status(2) == "ERR no-such-species"
-  })
-}
-
-test "a question that arrives with a change sees all of it or none" {
-  with_samples(() => {
-    for number in 1..=3 { add_board(number, dry_lately) }
-    expect plan(1, 0, "1") == "OK"
-    udp_connect_to("other", server_port)
-
-    replies = simulate(only: [], () => tasks.map_index(2, i => if i == 0 {
-      plan(1, 1, "2,3")
-    } else {
-      request("STOCK", 0, today(), "brasilia", "other")
-    }))
-
-    expect replies[0] == "OK" and replies[1][..] is "FREE 2,3" | "FREE 1"
-    expect stock(0) == "FREE 1"
-  })
-}
-
-test "a table goes from STOCK to READY as README.md shows" {
-  with_samples(() => {
-    for number in [3, 8, 12] { add_board(number, dry_lately) }
-    add_board(9, drying)
-    expect stock(0) == "FREE 3,8,12"
-    expect plan(1, 0, "3,8,9") == "OK"
-    expect check(1) == "DRYING ready=2027-02-25 width-change=-7.6 boards=3:READY,8:READY,9:DRYING"
-    expect check(1, morning("2027-02-25")) == "DUE width-change=-7.6 boards=3:DUE,8:DUE,9:DUE"
-
-    for (date, word) in [("2027-02-25", "CONFIRM"), ("2027-02-26", "READY")] {
-      scenarios.move_clock(morning(date) - Clock.now())
-      for number in [3, 8, 9] {
-        _ = request("READ", number, morning(date), "9.0 20 brasilia")
-      }
-
-      expect check(1, morning(date)) == "{word} width-change=-1.8 boards=3:{word},8:{word},9:{word}"
-    }
   })
 }

@@ -166,6 +166,24 @@ pub fn add_board(
 pub const dry_lately: [(Str, Str)] = [("2027-01-04", "9.0"), ("2027-01-05", "9.0")]
 pub const dry_figures = "limit=9.6 moisture=8.2 width-change=-0.6 readings=2"
 
+// These make a jatobá board DRYING, until 2027-02-25.
+pub const drying: [(Str, Str)] = [("2026-12-15", "22.0"), ("2027-01-05", "17.0")]
+
+// Adds boards 1 to 9. Each comment gives the board's STATUS at the time `today`.
+pub fn add_boards_of_every_kind() {
+  add_board(1, dry_lately)  // READY
+  add_board(2, [])  // DUE
+  add_board(3, [("2026-12-04", "9.0"), ("2026-12-05", "9.0")])  // READY, for the last moment
+  add_board(4, [("2027-01-01", "9.0"), ("2027-01-02", "9.0")], room: "shed")  // The same
+  add_board(5, [("2026-12-20", "9.0"), ("2026-12-21", "9.0")])  // DUE, since it has been moved
+  expect describe(5, morning("2026-12-22"), "jatoba 240 flat shed") == "OK"
+  expect describe(5, morning("2027-01-08"), "jatoba 240 flat dry-room") == "OK"
+  add_board(6, [("2026-12-06", "20.0"), ("2026-12-20", "12.0")])  // DUE, since its date has gone by
+  add_board(7, [("2026-11-01", "26.0")], room: "shed")            // DRIER-ROOM
+  add_board(8, drying)                                            // DRYING
+  add_board(9, drying, species: "ipe,peroba-rosa")                // DRYING, with a range of dates
+}
+
 // Sends a reading of 9.0 while the server's clock is as fast as the meter's, and puts it back.
 pub fn measure_with_fast_clock(number: Int, date: Str) {
   set_clock(morning(date))

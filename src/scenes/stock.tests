@@ -2,8 +2,8 @@
 import tasks
 import server/scenarios { day }
 import ./studio {
-  add_board, add_boards_of_every_kind, connect, dry_lately, plan, replace_tables, request, samples,
-  set_clock, status, stock, today, with_jatoba_alone, with_server, without_loft,
+  add_board, add_boards_of_every_kind, connect, dry_lately, jatoba_alone, plan, replace_tables,
+  request, samples, set_clock, status, stock, today, with_server, without_loft,
 }
 
 with scenarios
@@ -55,7 +55,7 @@ test "STOCK leaves out a board whose room or candidate has left the tables" {
     add_board(3, dry_lately)
     expect stock(0) == "FREE 1,2,3"
 
-    replace_tables(without_loft + with_jatoba_alone)
+    replace_tables(without_loft + jatoba_alone)
     expect stock(0) == "FREE 3"
     expect status(2) == "ERR no-such-species"
   })

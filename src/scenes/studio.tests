@@ -60,6 +60,16 @@ pub const round_figures = Setup {
   now: on_day(100),
 }
 
+// Pass these to `replace_tables` to take a room, or the other species, out of the samples.
+pub const without_loft: List<(Text, Text)> = [
+  ("rooms.csv", "{places_header}shed,26,80\ndry-room,30,35\n"),
+]
+
+pub const jatoba_alone: List<(Text, Text)> = [
+  ("species.csv", "{species_header}jatoba,0.75,23,4.5,8.5\n"),
+  ("corrections.csv", "{corrections_header}jatoba,9,8.2\n"),
+]
+
 const server_port: net.Port = 8090
 
 pub fn with_server(setup: Setup, scene: fn()) {
@@ -137,6 +147,7 @@ pub fn plan(number: Int, minute: Int, boards: Str, meter: Str = "meter") -> Text
   request("PIECE", number, today - 1h + 1m * minute, "brasilia {boards}", meter)
 }
 
+// A question is dated by the server's clock.
 pub fn status(number: Int, destination: Str = "brasilia") -> Text {
   request("STATUS", number, Clock.now(), destination)
 }
@@ -190,12 +201,3 @@ pub fn measure_with_fast_clock(number: Int, date: Str) {
   expect measure(number, morning(date), "9.0").contains(" readings=")
   set_clock(today)
 }
-
-pub const without_loft: List<(Text, Text)> = [
-  ("rooms.csv", "{places_header}shed,26,80\ndry-room,30,35\n"),
-]
-
-pub const with_jatoba_alone: List<(Text, Text)> = [
-  ("species.csv", "{species_header}jatoba,0.75,23,4.5,8.5\n"),
-  ("corrections.csv", "{corrections_header}jatoba,9,8.2\n"),
-]

@@ -2,9 +2,9 @@
 import tasks
 import server/scenarios { day, kill, power_loss, start }
 import ./studio {
-  add_board, check, connect, describe, dry_figures, dry_lately, measure, measure_with_fast_clock,
-  morning, plan, replace_tables, request, samples, send, set_clock, status, stock, today,
-  with_jatoba_alone, with_server, withdraw, without_loft,
+  add_board, check, connect, describe, dry_figures, dry_lately, jatoba_alone, measure,
+  measure_with_fast_clock, morning, plan, replace_tables, request, samples, send, set_clock, status,
+  stock, today, with_server, withdraw, without_loft,
 }
 
 with scenarios
@@ -100,7 +100,7 @@ test "a reading can be withdrawn while its board's room or candidate isn't in th
   with_server(samples, () => {
     add_board(1, dry_lately, room: "loft")
     add_board(2, dry_lately, species: "ipe,jatoba")
-    replace_tables(without_loft + with_jatoba_alone)
+    replace_tables(without_loft + jatoba_alone)
     for number in [1, 2] {
       expect withdraw(number, morning("2027-01-04")) == "OK"
       expect describe(number, today, "jatoba 240 flat dry-room") == "OK"

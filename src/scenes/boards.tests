@@ -1,7 +1,10 @@
 // BOARD, which describes a board or moves it.
 import tasks
 import server/scenarios { power_loss, start }
-import ./studio { connect, describe, measure, on_day, round_figures, send, with_server }
+import ./studio {
+  add_board, connect, describe, drying, measure, morning, on_day, round_figures, samples, send,
+  status, with_server,
+}
 
 with scenarios
 
@@ -12,6 +15,17 @@ test "a board's room and all of its candidates have to be in the tables" {
   })
 }
 
+test "BOARD is refused for its clock, its species, its room and then for being superseded" {
+  with_server(samples, () => {
+    add_board(501, [])
+    expect describe(501, morning("2025-10-01"), "oak 240 flat attic") == "ERR wrong-clock"
+    earlier = morning("2026-09-01")
+    expect describe(501, earlier, "oak 240 flat attic") == "ERR no-such-species"
+    expect describe(501, earlier, "jatoba 240 flat attic") == "ERR no-such-room"
+    expect describe(501, earlier, "jatoba 240 flat shed") == "ERR superseded"
+  })
+}
+
 test "naming a board's species applies to its earlier readings" {
   with_server(round_figures, () => {
     expect describe(17, on_day(0), "ipe,pinho 200 flat shed") == "OK"
@@ -19,6 +33,19 @@ test "naming a board's species applies to its earlier readings" {
     expect measure(17, on_day(1), "9").starts_with("DRIER-ROOM ")
     expect describe(17, on_day(2), "ipe 200 flat shed") == "OK"
     expect measure(17, on_day(1), "9").starts_with("READY ")
+  })
+}
+
+test "a new width keeps a board's curve, but a wrong room restarts it even once it's corrected" {
+  with_server(samples, () => {
+    add_board(506, drying)
+    figures = "limit=9.6 moisture=14.6 width-change=-5.3 readings=2 measured=2027-01-05"
+    expect describe(506, morning("2027-01-06"), "jatoba 200 flat dry-room") == "OK"
+    expect status(506) == "DRYING ready=2027-02-25 {figures}"
+
+    expect describe(506, morning("2027-01-07"), "jatoba 200 flat shed") == "OK"
+    expect describe(506, morning("2027-01-07") + 1m, "jatoba 200 flat dry-room") == "OK"
+    expect status(506) == "MEASURE-AGAIN {figures}"
   })
 }
 

@@ -13,6 +13,7 @@ test "a piece's time has to be in range, and its destination in the tables" {
   with_server(samples, () => {
     expect request("PIECE", 1, today + each(11m, day * -367), "brasilia -") == "ERR wrong-clock"
     expect request("PIECE", 1, today, "atlantis -") == "ERR no-such-destination"
+    expect request("PIECE", 6, today, "atlantis 599") == "ERR no-such-destination"
     expect plan(1, 0, "-") == "OK"
   })
 }
@@ -121,6 +122,33 @@ test "CHECK goes by the piece's own destination, and by its boards as they are n
     expect check(1) == "READY width-change=8.9 boards=9:READY,10:READY"
     _ = measure(10, today, "30.0")
     expect check(1).ends_with(" boards=9:READY,10:MEASURE-AGAIN")
+  })
+}
+
+test "a piece's change in width adds up each end of its boards' ranges" {
+  with_server(samples, () => {
+    expect describe(502, morning("2026-10-01"), "ipe,peroba-rosa 300 mixed loft") == "OK"
+    _ = measure(502, morning("2027-01-04"), "18.0", "santos", celsius: 30)
+    expect measure(502, morning("2027-01-05"), "18.0", "santos", celsius: 30)
+      == "READY limit=16.2 moisture=13.4..15.5 width-change=-1.0..0.9 readings=2"
+
+    expect describe(503, morning("2026-10-01"), "jatoba 240 quarter dry-room") == "OK"
+    _ = measure(503, morning("2027-01-04"), "7.0", "santos")
+    expect measure(503, morning("2027-01-05"), "7.0", "santos")
+      == "READY limit=16.2 moisture=6.6 width-change=3.7 readings=2"
+
+    expect request("PIECE", 6, today, "santos 503,502") == "OK"
+    expect check(6) == "READY width-change=2.7..4.6 boards=502:READY,503:READY"
+  })
+}
+
+test "a piece with a stalled board is STALLED, and has no change in width if one has no readings" {
+  with_server(samples, () => {
+    add_board(501, [("2027-01-04", "9.0")])
+    add_board(504, [("2026-12-01", "17.0"), ("2027-01-05", "17.0")])
+    add_board(505, [])
+    expect plan(7, 0, "501,504,505") == "OK"
+    expect check(7) == "STALLED boards=501:CONFIRM,504:STALLED,505:DUE"
   })
 }
 

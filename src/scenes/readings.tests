@@ -1,7 +1,9 @@
 // Which readings count: each that got an answer, and just once.
 import tasks
 import server/scenarios { power_loss, start }
-import ./studio { connect, describe, measure, on_day, round_figures, send, with_server }
+import ./studio {
+  add_board, connect, describe, measure, morning, on_day, round_figures, samples, send, with_server,
+}
 
 with scenarios
 
@@ -13,6 +15,17 @@ test "a refused reading isn't counted" {
     expect measure(17, on_day(each(-300, 101)), "20") == "ERR wrong-clock"
     expect measure(17, on_day(2), "20").ends_with(" readings=1")
     expect measure(17, on_day(2), "21") == "ERR conflict"
+  })
+}
+
+test "READ is refused for its board or a conflict before its destination" {
+  with_server(samples, () => {
+    add_board(501, [])
+    at = morning("2027-01-04")
+    expect measure(501, at, "9.0").starts_with("CONFIRM ")
+    expect measure(501, at, "9.0", "atlantis", celsius: 21) == "ERR conflict"
+    expect measure(501, at, "9.0", "atlantis") == "ERR no-such-destination"
+    expect measure(599, at, "9.0", "atlantis") == "ERR no-such-board"
   })
 }
 

@@ -1,6 +1,6 @@
 // Datagrams and their replies, the limits on a request's time, and stopping.
 import server/scenarios { checkpoint, day, send_sigterm, set_disk_fault, write_bytes }
-import ./studio { describe, on_day, round_figures, send, with_server }
+import ./studio { add_board, describe, on_day, round_figures, samples, send, with_server }
 
 with scenarios
 
@@ -10,6 +10,15 @@ test "a reply names its request, as far as that can be read" {
     expect send("BOARD 17 {at} ipe 200 flat shed") == "17 {at} OK\n"
     expect send("BOARD 17 noon ipe 200 flat shed") == "17 - ERR bad-time\n"
     expect send("BOARD") == "- - ERR bad-fields\n"
+  })
+}
+
+test "any whitespace may part the fields, but the first word has to be in capitals" {
+  with_server(samples, () => {
+    add_board(505, [])
+    at = "2027-01-09T09:00:00Z"
+    expect send("STATUS  0505\t{at} brasilia\r\n") == "0505 {at} DUE readings=0\n"
+    expect send("status 505 {at} brasilia") == ""
   })
 }
 

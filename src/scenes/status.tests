@@ -30,6 +30,7 @@ test "a board with no readings is DUE, and one that was never described is refus
     add_board(2, [])
     expect status(2) == "DUE readings=0"
     expect status(99) == "ERR no-such-board"
+    expect status(599, "atlantis") == "ERR no-such-board"
   })
 }
 

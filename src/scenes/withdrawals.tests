@@ -121,6 +121,16 @@ test "WITHDRAW is refused for its clock, its board and then its reading, and isn
   })
 }
 
+test "a WITHDRAW that's ahead, and of no saved reading, has the usual 10 minutes" {
+  with_server(samples, () => {
+    add_board(501, [("2027-01-04", "9.0")])
+    for number in [501, 599] { expect withdraw(number, today + 20m) == "ERR wrong-clock" }
+
+    expect withdraw(501, today + 5m) == "ERR no-such-reading"
+    expect withdraw(599, today + 5m) == "ERR no-such-board"
+  })
+}
+
 test "WITHDRAW takes just a reading's exact time, for a board that's known" {
   with_server(samples, () => {
     add_board(301, [("2027-01-06", "15.0")])

@@ -5,21 +5,21 @@ It takes about three minutes, so `stet test --scripts` leaves it out. After `ste
 
     top=$PWD; (cd "$(mktemp -d)" && PROGRAM=$top/tmp/main PORT=9000 "$top/slow/full_server.py")
 """
-import os
 import select
-import socket
-import subprocess
+import sys
 import time
-from contextlib import contextmanager
 from itertools import islice
 from pathlib import Path
+from signal import SIGKILL
 
-ADDRESS = ("127.0.0.1", int(os.environ["PORT"]))
+sys.path.insert(0, str(Path(__file__).resolve().parent.parent / "test"))
+from harness import (
+    CANDIDATES, HOUR, answer_on, ask, connect, expect_accepted, request, server_running,
+    write_tables,
+)
+
 MAX_BOARDS = MAX_PIECES = 100_000
 MAX_READINGS = 1_000_000
-CANDIDATES = [f"{n:02}".ljust(40, "x") for n in range(16)]  # The most, with the longest names.
-NOW = int(time.time())
-HOUR = 3_600
 
 # The boards have the longest numbers. STOCK has to go through nearly all of them to find one.
 BOARDS = range(10**9 - MAX_BOARDS, 10**9)
@@ -27,60 +27,6 @@ LONGEST = BOARDS[:32]  # These have 10,000 readings each, and make up the larges
 DRYING = BOARDS[32:3_032]  # These have the most visits that a curve can.
 NEARLY_DRY = BOARDS[3_032:-51]  # These are dry until their last reading.
 READY = BOARDS[-51:]
-
-TABLES = {
-    "species": ["name,percent_per_degree,fiber_saturation,radial,tangential"]
-    + [f"{name},0.75,28,4,8" for name in CANDIDATES],
-    "corrections": ["species,reading,moisture"]
-    + [f"{name},{r},{r + n / 10}" for n, name in enumerate(CANDIDATES) for r in range(6, 31)],
-    "rooms": ["name,celsius,humidity", "dry-room,26,33"],
-    "destinations": ["name,celsius,humidity", "brasilia,26,33", "atacama,26,10"],
-}
-
-
-@contextmanager
-def server_running():
-    """The server is killed at the end."""
-    options = ["--listen", "%s:%d" % ADDRESS, "--tables", "tables", "--data", "data"]
-    server = subprocess.Popen([os.environ["PROGRAM"], *options], stdout=subprocess.PIPE, text=True)
-    try:
-        assert server.stdout.readline().startswith("listening on "), "the server didn't start"
-        yield
-    finally:
-        server.kill()
-        server.wait()
-
-
-def request(command, number, age, fields=""):
-    at = time.strftime("%Y-%m-%dT%H:%M:%SZ", time.gmtime(NOW - age))
-    return f"{command} {number} {at} {fields}".encode()
-
-
-def connect():
-    meter = socket.socket(type=socket.SOCK_DGRAM)
-    meter.settimeout(60)
-    meter.connect(ADDRESS)
-    return meter
-
-
-def answer_on(meter):
-    return meter.recv(2_000).decode().rstrip().split(" ", 2)[2]
-
-
-def ask(*parts):
-    with connect() as meter:
-        meter.send(request(*parts))
-        return answer_on(meter)
-
-
-def send_all(requests, at_once=60):
-    with connect() as meter:
-        for index in range(len(requests) + at_once):
-            if index >= at_once:
-                answer = answer_on(meter)
-                assert not answer.startswith(("ERR", "RETRY")), answer
-            if index < len(requests):
-                meter.send(requests[index])
 
 
 def readings():
@@ -100,13 +46,14 @@ SAVED = list(islice(readings(), MAX_READINGS))  # The last is one of a board tha
 
 def fill_all_but_one_reading():
     # For the Atacama, no room is dry enough. So filling fits no curves, which is quicker.
-    send_all([request("BOARD", n, 1, f"{CANDIDATES[0]} 5000 mixed dry-room") for n in BOARDS])
+    one_species = f"{CANDIDATES[0]} 5000 mixed dry-room"
+    expect_accepted([request("BOARD", n, 1, one_species) for n in BOARDS])
     reads = [request("READ", n, age, f"{value:.1f} 20 atacama") for n, age, value in SAVED]
-    send_all(reads[:-1])
+    expect_accepted(reads[:-1])
     species = ",".join(CANDIDATES)
-    send_all([request("BOARD", n, 0, f"{species} 5000 mixed dry-room") for n in BOARDS])
+    expect_accepted([request("BOARD", n, 0, f"{species} 5000 mixed dry-room") for n in BOARDS])
     assert ask("PIECE", 0, 0, f"brasilia {','.join(map(str, LONGEST))}") == "OK"
-    send_all([request("PIECE", n, 0, "brasilia -") for n in range(1, MAX_PIECES)])
+    expect_accepted([request("PIECE", n, 0, "brasilia -") for n in range(1, MAX_PIECES)])
 
 
 def ask_in_time(*parts):
@@ -136,7 +83,7 @@ def ask_largest_questions():
 def measure_during_stock():
     """A meter doesn't have to wait until STOCK has been answered."""
     with connect() as office:
-        office.send(request("STOCK", 0, 0, "brasilia"))
+        office.send(request("STOCK", 0, 0, "brasilia").encode())
         assert ask("READ", READY[0], 0, "6.5 20 brasilia").startswith("READY ")
         assert not select.select([office], [], [], 0)[0], "STOCK held up a reading"
         assert answer_on(office).startswith("FREE ")
@@ -154,7 +101,7 @@ def take_the_last_room():
 
 
 def withdraw_every_reading():
-    send_all([request("WITHDRAW", n, age) for n, age, _ in SAVED])
+    expect_accepted([request("WITHDRAW", n, age) for n, age, _ in SAVED])
 
 
 def ask_without_readings():
@@ -164,19 +111,17 @@ def ask_without_readings():
     assert ask_in_time("STOCK", 0, 0, "brasilia") == "FREE -"
 
 
-Path("tables").mkdir()
-for name, lines in TABLES.items():
-    Path(f"tables/{name}.csv").write_text("\n".join(lines) + "\n")
+write_tables()
 
-with server_running():
+with server_running(stop=SIGKILL):
     fill_all_but_one_reading()
     ask_largest_questions()
 
-with server_running():
+with server_running(stop=SIGKILL):
     ask_largest_questions()
     measure_during_stock()
     take_the_last_room()
     withdraw_every_reading()
 
-with server_running():
+with server_running(stop=SIGKILL):
     ask_without_readings()

@@ -1,59 +1,20 @@
 #!/usr/bin/env python3
-"""Backs up and restores the built server's data, by the very commands that README.md shows.
-
-The test runner starts this in an empty folder, and sets PROGRAM and PORT.
-"""
+"""Backs up and restores the built server's data, by the very commands that README.md shows."""
 import os
 import re
 import shutil
-import signal
-import socket
 import subprocess
 import tarfile
 import tempfile
-import time
-from contextlib import contextmanager
 from itertools import count, product
 from pathlib import Path
+from signal import SIGINT
 
-ADDRESS = ("127.0.0.1", int(os.environ["PORT"]))
-BEGAN = int(time.time()) - 3 * 86_400
-TOP = Path.cwd()
-TABLES = {
-    "species": "name,percent_per_degree,fiber_saturation,radial,tangential\njatoba,0.75,23,4,8\n",
-    "corrections": "species,reading,moisture\njatoba,9,8.2\n",
-    "rooms": "name,celsius,humidity\ndry-room,26,33\n",
-    "destinations": "name,celsius,humidity\nbrasilia,26,33\n",
-}
+from harness import DAY, TOP, ask, server_running, write_tables
 
 readme = (Path(__file__).resolve().parent.parent / "README.md").read_text()
 section = readme.split("## Backing up\n")[1].split("\n## ")[0]
 BACK_UP, RESTORE = re.findall(r"(?:^    .*\n)+", section, re.MULTILINE)
-
-
-@contextmanager
-def server_running(data="data", stop=signal.SIGTERM):
-    options = ["--listen", "%s:%d" % ADDRESS, "--tables", TOP / "tables", "--data", data]
-    server = subprocess.Popen([os.environ["PROGRAM"], *options], stdout=subprocess.PIPE, text=True)
-    try:
-        assert server.stdout.readline().startswith("listening on "), "the server didn't start"
-        yield
-        server.send_signal(stop)
-        assert server.wait(20) == 0, "the server didn't stop cleanly"
-    finally:
-        server.kill()
-
-
-def ask(command, day, fields=""):
-    at = time.strftime("%Y-%m-%dT%H:%M:%SZ", time.gmtime(BEGAN + day * 86_400))
-    with socket.socket(type=socket.SOCK_DGRAM) as meter:
-        meter.settimeout(30)
-        meter.sendto(f"{command} 1 {at} {fields}".encode(), ADDRESS)
-        return meter.recv(2_000).decode().rstrip().split(" ", 2)[2]
-
-
-def measure(day, value="9.0"):
-    return ask("READ", day, f"{value} 20 brasilia")
 
 
 def all_that_is_here():
@@ -80,21 +41,26 @@ def enter_new_folder():
 
 
 def add_wet_board():
-    with server_running():
-        assert ask("BOARD", 0, "jatoba 240 flat dry-room") == "OK"
-        for day, value in enumerate(["9.0", "9.0", "30.0"]):
-            measure(day, value)
+    """This server is stopped by Ctrl-C, and the others by SIGTERM, since README.md offers both."""
+    with server_running(stop=SIGINT):
+        assert ask("BOARD", 1, 3 * DAY, "jatoba 240 flat dry-room") == "OK"
+        for age, value in [(3 * DAY, "9.0"), (2 * DAY, "9.0"), (DAY, "30.0")]:
+            ask("READ", 1, age, f"{value} 20 brasilia")
 
 
 def withdraw_wet_reading():
     with server_running():
-        assert ask("WITHDRAW", 2) == "OK"
+        assert ask("WITHDRAW", 1, DAY) == "OK"
 
 
 def expect_status(word, readings, data="data"):
     with server_running(data):
-        status = ask("STATUS", 0, "brasilia")
+        status = ask("STATUS", 1, 0, "brasilia")
     assert status.startswith(f"{word} ") and f" readings={readings} " in status, status
+
+
+def expect_refused(archive):
+    assert not succeeds(RESTORE, archive), "an archive without whole data was restored"
 
 
 def back_up():
@@ -108,89 +74,12 @@ def link_data_to(target):
     Path("data").symlink_to(target)
 
 
-def restore_a_plain_folder():
-    enter_new_folder()
-    with server_running(stop=signal.SIGINT):
-        assert ask("BOARD", 0, "jatoba 240 flat dry-room") == "OK"
-        measure(0)
-        backed_up = measure(1)
-        assert backed_up.startswith("READY ") and backed_up.endswith(" readings=2"), backed_up
-
-    backup = back_up()
-    with server_running():
-        assert measure(2).endswith(" readings=3")
-
-    Path("cut-short.tar.gz").write_bytes(backup.read_bytes()[:-20])
-    assert not succeeds(RESTORE, "cut-short.tar.gz")
-    with server_running():
-        assert measure(1).endswith(" readings=3"), "a damaged backup changed the data"
-
-    assert succeeds(RESTORE, backup)
-    with server_running():
-        assert measure(1) == backed_up, "the restored data isn't what was backed up"
-
-    [set_aside] = Path().glob("data-before-*")
-    shutil.rmtree("data")
-    set_aside.rename("data")
-    with server_running():
-        assert measure(1).endswith(" readings=3"), "the data from before the restore wasn't kept"
-
-    shutil.rmtree("data")
-    assert succeeds(RESTORE, backup)
-    with server_running():
-        assert measure(1) == backed_up, "a lost folder wasn't restored"
-
-
-def restore_after_losing_a_linked_disk(is_mount_point_left):
-    enter_new_folder()
-    link_data_to("disk")
-    add_wet_board()
-    backup = back_up()
-    shutil.rmtree("disk")
-    if is_mount_point_left:
-        Path("disk").mkdir()
-    assert succeeds(RESTORE, backup)
-    expect_status("MEASURE-AGAIN", 3)
-
-
-def restore_over_linked_data():
-    enter_new_folder()
-    link_data_to("disk")
-    add_wet_board()
-    backup = back_up()
-    withdraw_wet_reading()
-    assert succeeds(RESTORE, backup)
-    expect_status("MEASURE-AGAIN", 3)
-    [kept_apart] = Path().glob("data-before-*")
-    expect_status("READY", 2, kept_apart)
-
-
-def back_up_in_the_wrong_folder():
-    enter_new_folder()
-    assert not succeeds(BACK_UP)
-    assert not list(Path().glob("backup-*")), "a failed backup left a file"
-
-
 def archive_of(*paths):
     archive = Path(tempfile.mkdtemp(dir=TOP)) / "backup.tar.gz"
     with tarfile.open(archive, "w:gz") as packed:
         for path in paths:
             packed.add(path)
     return archive
-
-
-def restore_archives_without_data():
-    enter_new_folder()
-    Path("data").mkdir()
-    archives = [archive_of(), archive_of("data")]
-
-    enter_new_folder()
-    link_data_to(Path("disk").resolve())
-    add_wet_board()
-    for archive in archives + [archive_of("data")]:
-        assert not succeeds(RESTORE, archive), "an archive without data was restored"
-        assert not list(Path().glob("data-before-*"))
-        expect_status("MEASURE-AGAIN", 3)
 
 
 def files_in(folder):
@@ -233,6 +122,7 @@ FATES = {
 
 
 def restore_just_what_the_server_held(layout, fate):
+    """A restore gives back the very files, and keeps apart any that it replaces."""
     print(f"Trying: {layout}, {fate}", flush=True)
     enter_new_folder()
     LAYOUTS[layout]()
@@ -250,6 +140,8 @@ def restore_just_what_the_server_held(layout, fate):
     if replaced:
         [kept_apart] = Path().glob("data-before-*")
         assert files_in(kept_apart) == replaced, "the data from before wasn't kept apart"
+    if fate == "changed":
+        expect_status("READY", 2, kept_apart)
 
 
 # The server saves its data in these two files, and writes to each by turns.
@@ -291,17 +183,33 @@ LINKS = {
 
 
 def refuse_what_holds_no_data(loss):
+    """What holds no data isn't backed up, and an archive of it isn't restored over anything."""
     print(f"Trying: {loss}", flush=True)
     enter_new_folder()
     add_wet_board()
     (LOSSES | LINKS)[loss]()
     assert succeeds(BACK_UP) == (loss in LINKS), "a backup has to succeed just if there is data"
     archive = archive_of(*filter(os.path.lexists, ["data"]))
+    expect_refused(archive)  # Here, the links in it lead to the very data that it would replace.
 
     enter_new_folder()
-    assert not succeeds(RESTORE, archive), "an archive without data was restored"
+    expect_refused(archive)
+    for layout in LAYOUTS.values():
+        enter_new_folder()
+        layout()
+        add_wet_board()
+        expect_refused(archive)
+        expect_status("MEASURE-AGAIN", 3)
+
+
+def refuse_a_backup_that_was_cut_short():
+    enter_new_folder()
     add_wet_board()
-    assert not succeeds(RESTORE, archive), "an archive without data was restored"
+    backup = back_up()
+    withdraw_wet_reading()
+    backup.write_bytes(backup.read_bytes()[:-20])
+    expect_refused(backup)
+    expect_status("READY", 2)
 
 
 def restore_what_a_kill_left():
@@ -342,6 +250,7 @@ def break_each_call(program, commands, backup=""):
 
 
 def fail_at_any_step(layout, program):
+    """Whichever step of a backup or a restore fails, the whole of it does, and changes nothing."""
     print(f"Trying: {layout}, broken {program}", flush=True)
     enter_new_folder()
     LAYOUTS[layout]()
@@ -353,20 +262,12 @@ def fail_at_any_step(layout, program):
     expect_status("MEASURE-AGAIN", 3)
 
 
-Path("tables").mkdir()
-for name, contents in TABLES.items():
-    Path(f"tables/{name}.csv").write_text(contents)
-
-restore_a_plain_folder()
-restore_after_losing_a_linked_disk(is_mount_point_left=True)
-restore_after_losing_a_linked_disk(is_mount_point_left=False)
-restore_over_linked_data()
-back_up_in_the_wrong_folder()
-restore_archives_without_data()
+write_tables()
 for layout, fate in product(LAYOUTS, FATES):
     restore_just_what_the_server_held(layout, fate)
 for loss in LOSSES | LINKS:
     refuse_what_holds_no_data(loss)
+refuse_a_backup_that_was_cut_short()
 restore_what_a_kill_left()
 for layout, program in product(LAYOUTS, ["gzip", "mktemp", "mv", "tar"]):
     fail_at_any_step(layout, program)

@@ -1,15 +1,11 @@
 // Carries out a request on a draft of the State, which is discarded if the request is refused.
-part withdrawn_readings
-
+import ./lookup { facts_unless_future_reading, has_future_reading }
 import ./protocol { Change }
 import ./refusal { Refusal }
-import ./report { Facts }
+import ./report
 import ./state { State }
 import ./tables { Tables }
-import ./units { BoardNumber, Name }
-
-const max_time_ahead = 10m
-const max_time_behind = 24h * 366
+import ./timing { check_clock, is_timely }
 
 // Returns the answer, which is sent once the changes are on disk.
 pub fn run(edit state: State, tables: Tables, change: Change, now: Moment) -> Text fails Refusal {
@@ -80,7 +76,7 @@ pub fn run(edit state: State, tables: Tables, change: Change, now: Moment) -> Te
 
   // A reading only gets a verdict from facts that it's one of.
   claim if succeeds and change is :measure(number, reading, destination) {
-    gather(state, tables, number, destination, now) returns facts
+    facts_unless_future_reading(state, tables, number, destination, now) returns facts
       and result == protocol.report_text(report.of(reading, facts))
       and if (old state).is_valid() {
         state.has_history(number, facts.history) and facts.history.has(reading)
@@ -99,7 +95,9 @@ pub fn run(edit state: State, tables: Tables, change: Change, now: Moment) -> Te
       check_clock(reading.at, now)
       _ = state.board(number)
       state.record(number, reading)
-      protocol.report_text(report.of(reading, gather(state, tables, number, destination, now)))
+      protocol.report_text(
+        report.of(reading, facts_unless_future_reading(state, tables, number, destination, now))
+      )
     }
     :withdraw(number, at) => {
       // A reading that was saved while the server's clock was fast may be any way ahead.
@@ -116,82 +114,4 @@ pub fn run(edit state: State, tables: Tables, change: Change, now: Moment) -> Te
       "OK"
     }
   }
-}
-
-pub fn gather(
-  state: State,
-  tables: Tables,
-  number: BoardNumber,
-  destination_name: Name,
-  now: Moment,
-) -> Facts fails Refusal {
-  // The board is the one that was asked about, with its whole history.
-  claim if succeeds { state.boards.row(number) == result.board }
-  claim if succeeds and state.is_valid() { state.has_history(number, result.history) }
-  claim if succeeds { result.is_full == not state.may_add_reading(number) }
-
-  // The candidates and the room are its own.
-  claim if succeeds {
-    names = result.board.description.candidates
-    result.candidates.size == names.size
-      and every i in 0..names.size { tables.species.get(names[i]) == result.candidates[i] }
-  }
-
-  claim if succeeds {
-    tables.rooms.get(result.board.description.room) == result.room
-  }
-
-  // The destination is the one that was asked for, and a room is suggested by its limit.
-  claim if succeeds {
-    tables.destinations.get(destination_name) == result.destination
-  }
-
-  claim if succeeds {
-    tables.is_best_room(result.best_room, result.destination.settles_at + 2)
-  }
-
-  // A future reading is the last reason to refuse, and the board's newest is the one that's named.
-  claim if fails Refusal.future_reading(named, newest) {
-    named == number
-      and state.counts(number, newest)
-      and newest - now > 10m
-      and (every at: Moment {
-        if state.counts(number, at) { at <= newest }
-      })
-      and state.boards.row(number) is some(board)
-      and tables.knows(board.description)
-      and tables.destinations.has(destination_name)
-  }
-
-  board = state.board(number)
-  candidates = tables.species_of(board.description.candidates)
-  room = tables.room(board.description.room)
-  destination = tables.destination(destination_name)
-
-  // It was saved while the server's clock was fast, so there's no telling which reading is newest.
-  if state.newest_after(number, now + max_time_ahead) is some(at) {
-    fail :future_reading(number, at)
-  }
-
-  Facts {
-    board,
-    history: state.history(number),
-    is_full: state.is_full_for(number),
-    candidates,
-    room,
-    destination,
-    best_room: tables.best_room_for(destination),
-  }
-}
-
-// A time in the future would stay a board's newest, and one from a clock that was reset would pass
-// for a much earlier visit.
-pub fn check_clock(at: Moment, now: Moment) fails Refusal {
-  if at > now + max_time_ahead or at < now - max_time_behind { fail :wrong_clock }
-}
-
-pub spec fn is_timely(at: Moment, now: Moment) -> Bool { at - now <= 10m and now - at <= 24h * 366 }
-
-pub spec fn has_future_reading(state: State, number: BoardNumber, now: Moment) -> Bool {
-  any at: Moment { state.counts(number, at) and at - now > 10m }
 }

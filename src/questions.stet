@@ -1,11 +1,14 @@
 // Answers a question from the saved State, which it can't change.
-import ./commands { check_clock, gather, has_future_reading, is_timely }
+part withdrawn_readings
+
+import ./lookup { facts_unless_future_reading, has_future_reading }
 import ./piece { Piece }
 import ./protocol { Question }
 import ./refusal { Refusal }
 import ./state { State }
 import ./status { Status }
 import ./tables { Tables }
+import ./timing { check_clock, is_timely }
 import ./units { BoardNumber, Name, PieceNumber }
 
 // Ages go by `now`. The question's own time only has to be in range.
@@ -127,7 +130,10 @@ fn is_free(
   if state.piece_with(number) is not none { return false }
 
   // STATUS would be refused too, for a future reading or a name that has left the tables.
-  facts = gather(state, tables, number, destination, now) catch _ { return false }
+  facts = facts_unless_future_reading(state, tables, number, destination, now) catch _ {
+    return false
+  }
+
   status.is_ready(facts, now)
 }
 
@@ -154,7 +160,7 @@ fn status_of(
 ) -> Status fails Refusal {
   claim succeeds == can_look_up(state, tables, number, destination, now)
   claim if succeeds {
-    gather(state, tables, number, destination, now) returns facts
+    facts_unless_future_reading(state, tables, number, destination, now) returns facts
       and result == status.of(facts, now)
   }
 
@@ -163,7 +169,7 @@ fn status_of(
     state.may_add_reading(number)
   }
 
-  status.of(gather(state, tables, number, destination, now), now)
+  status.of(facts_unless_future_reading(state, tables, number, destination, now), now)
 }
 
 spec fn can_look_up(
@@ -188,7 +194,7 @@ spec fn is_called_ready(
 ) -> Bool {
   state.may_add_reading(number)
     and not has_future_reading(state, number, now)
-    and gather(state, tables, number, destination, now) returns facts
+    and facts_unless_future_reading(state, tables, number, destination, now) returns facts
     and status.is_ready_now(facts, now)
 }
 

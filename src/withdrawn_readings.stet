@@ -1,9 +1,9 @@
 // A withdrawn reading has no say in whether its board is ready, or when it will be. But it still
 // takes room, and a board that's full is due.
-part of commands
+part of questions
 
 import ./board { Reading }
-import ./status
+import ./report { Facts }
 
 // Compares a board on two servers. Each may have withdrawn readings that the other never had, or
 // had with other values.
@@ -19,8 +19,8 @@ pub proof fn withdrawn_readings_have_no_say(
   require identical(one.boards.row(number), other.boards.row(number))
   require every at: Moment { counted(one, number, at) == counted(other, number, at) }
 
-  claim if gather(one, tables, number, destination, now) returns ours
-      and gather(other, tables, number, destination, now) returns theirs {
+  claim if facts_unless_future_reading(one, tables, number, destination, now) returns ours
+      and facts_unless_future_reading(other, tables, number, destination, now) returns theirs {
     identical(ours, Facts { ..theirs, is_full: ours.is_full })
       and if one.may_add_reading(number) == other.may_add_reading(number) {
         status.of(ours, now) == status.of(theirs, now)

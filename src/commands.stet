@@ -5,7 +5,8 @@ import ./refusal { Refusal }
 import ./report
 import ./state { State }
 import ./tables { Tables }
-import ./timing { check_clock, is_timely }
+import ./timing { check_clock, is_timely, is_too_far_ahead, is_too_old }
+import ./units { BoardNumber }
 
 // Returns the answer, which is sent once the changes are on disk.
 pub fn run(edit state: State, tables: Tables, change: Change, now: Moment) -> Text fails Refusal {
@@ -83,35 +84,39 @@ pub fn run(edit state: State, tables: Tables, change: Change, now: Moment) -> Te
       }
   }
 
+  // In each case, the order of the steps is the order of the reasons to refuse, as in NOTES.md.
   match change {
     :describe(number, description) => {
       check_clock(description.at, now)
-      _ = tables.species_of(description.candidates)
-      _ = tables.room(description.room)
+      tables.check_names_in(description)
       state.describe(number, description)
       "OK"
     }
     :measure(number, reading, destination) => {
       check_clock(reading.at, now)
-      _ = state.board(number)
+      state.check_described(number)
       state.record(number, reading)
       protocol.report_text(
         report.of(reading, facts_unless_future_reading(state, tables, number, destination, now))
       )
     }
     :withdraw(number, at) => {
-      // A reading that was saved while the server's clock was fast may be any way ahead.
-      is_saved_ahead = at > now and state.readings.has((number, at))
-      if not is_saved_ahead { check_clock(at, now) }
-      _ = state.board(number)
+      check_withdrawal_time(state, number, at, now)
+      state.check_described(number)
       state.withdraw(number, at)
       "OK"
     }
     :plan(number, piece) => {
       check_clock(piece.at, now)
-      _ = tables.destination(piece.destination)
+      tables.check_destination(piece.destination)
       state.plan(number, piece)
       "OK"
     }
   }
+}
+
+// A reading that was saved while the server's clock was fast can be withdrawn, however far ahead.
+fn check_withdrawal_time(state: State, number: BoardNumber, at: Moment, now: Moment) fails Refusal {
+  if is_too_old(at, now) { fail :wrong_clock }
+  if is_too_far_ahead(at, now) and not state.readings.has((number, at)) { fail :wrong_clock }
 }

@@ -69,7 +69,7 @@ pub fn answer(state: State, tables: Tables, question: Question, now: Moment) -> 
     }
     :stock(first, at, destination) => {
       check_clock(at, now)
-      _ = tables.destination(destination)
+      tables.check_destination(destination)
       protocol.stock_text(free_boards(state, tables, first, destination, now))
     }
   }

@@ -147,6 +147,10 @@ pub fn State.board(self, number: BoardNumber) -> Board {
   @boards.get(number) else fail Refusal.no_such_board
 }
 
+pub fn State.check_described(self, number: BoardNumber) {
+  if not @boards.has(number) { fail Refusal.no_such_board }
+}
+
 // The board has this description already, or an earlier one, or else it's new and there's room.
 pub spec fn State.may_describe(self, number: BoardNumber, description: Description) -> Bool {
   if @boards.row(number) is some(known) {

@@ -30,6 +30,11 @@ pub fn Tables.species_of(self, candidates: Candidates) -> List<Species> fails Re
   found
 }
 
+pub fn Tables.check_names_in(self, description: Description) fails Refusal {
+  if not description.candidates.all(name => @species.has(name)) { fail :no_such_species }
+  if not @rooms.has(description.room) { fail :no_such_room }
+}
+
 pub spec fn Tables.knows(self, description: Description) -> Bool {
   @rooms.has(description.room) and every name in description.candidates { @species.has(name) }
 }
@@ -60,6 +65,10 @@ pub spec fn Tables.is_best_room(self, named: Name?, limit: Percent) -> Bool {
 
 pub fn Tables.destination(self, name: Name) -> Destination fails Refusal {
   @destinations.get(name) else fail :no_such_destination
+}
+
+pub fn Tables.check_destination(self, name: Name) fails Refusal {
+  if not @destinations.has(name) { fail :no_such_destination }
 }
 
 data SpeciesRow {

@@ -96,9 +96,8 @@ pub fn run(edit state: State, tables: Tables, change: Change, now: Moment) -> Te
       check_clock(reading.at, now)
       state.check_described(number)
       state.record(number, reading)
-      protocol.report_text(
-        report.of(reading, facts_unless_future_reading(state, tables, number, destination, now))
-      )
+      facts = facts_unless_future_reading(state, tables, number, destination, now)
+      protocol.report_text(report.of(reading, facts))
     }
     :withdraw(number, at) => {
       check_withdrawal_time(state, number, at, now)

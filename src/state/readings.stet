@@ -1,0 +1,131 @@
+// The saved readings, and which of them have been withdrawn.
+part of state
+
+const max_readings = 1_000_000
+const max_readings_per_board = 10_000
+
+// The reading hasn't been withdrawn. And it's there already, or else its time is free and there's
+// room for it.
+pub spec fn State.may_record(self, number: BoardNumber, reading: Reading) -> Bool {
+  if @is_withdrawn(number, reading.at) { return false }
+  if @readings.row((number, reading.at)) is some(known) {
+    known == reading
+  } else {
+    @may_add_reading(number)
+  }
+}
+
+// Neither the server nor the board is full. Withdrawn readings take room too.
+pub spec fn State.may_add_reading(self, number: BoardNumber) -> Bool {
+  @readings.size() < 1_000_000 and @readings.count_under(number) < 10_000
+}
+
+// Saves a board's reading, unless it's there already.
+pub fn State.record(edit self, number: BoardNumber, reading: Reading) {
+  // A reading that's accepted is saved, and no other reading is touched.
+  claim if succeeds { @readings.row((number, reading.at)) == reading }
+  claim @readings.differs_only_at(old @readings, (number, reading.at))
+
+  // A retransmission changes nothing, and is accepted unless the reading has been withdrawn.
+  claim if (old @readings).row((number, reading.at)) == reading {
+    identical(self, old self)
+      and if (old self).is_withdrawn(number, reading.at) {
+        fails Refusal.withdrawn
+      } else {
+        succeeds
+      }
+  }
+
+  saved = @readings.get((number, reading.at))
+  if saved is some(known) and known != reading { fail Refusal.conflict }
+  if @withdrawals.has((number, reading.at)) { fail Refusal.withdrawn }
+  if saved is not none { return }
+
+  if @is_full_for(number) { fail Refusal.full }
+  @readings.insert((number, reading.at), reading)
+}
+
+pub fn State.is_full_for(self, number: BoardNumber) -> Bool {
+  @readings.size() >= max_readings or @readings.count_under(number) >= max_readings_per_board
+}
+
+// Takes a reading out of its board's history for good, unless it's out already.
+pub fn State.withdraw(edit self, number: BoardNumber, at: Moment) {
+  // A retransmission changes nothing.
+  claim if (old self).is_withdrawn(number, at) { identical(self, old self) }
+
+  if not @readings.has((number, at)) { fail Refusal.no_such_reading }
+  if not @withdrawals.has((number, at)) { @withdrawals.insert((number, at), ()) }
+}
+
+pub spec fn State.is_withdrawn(self, number: BoardNumber, at: Moment) -> Bool {
+  @withdrawals.row((number, at)) is not none
+}
+
+// The board has a reading with this time, which hasn't been withdrawn.
+pub spec fn State.counts(self, number: BoardNumber, at: Moment) -> Bool {
+  @readings.row((number, at)) is not none and not @is_withdrawn(number, at)
+}
+
+// Returns the time of a board's newest reading that hasn't been withdrawn, if that's after `limit`.
+pub fn State.newest_after(self, number: BoardNumber, limit: Moment) -> Moment? {
+  claim if result is some(newest) { @counts(number, newest) and newest > limit }
+  claim every at: Moment {
+    if @counts(number, at) and at > limit { result is some(newest) and newest >= at }
+  }
+
+  later = @readings.all().under(number).after((number, limit)).keys()
+  prove every key in later { key.0 == number }
+  later.last_where(key => not @withdrawals.has(key)).map(key => key.1)
+}
+
+// Returns a board's readings that haven't been withdrawn, oldest first.
+pub fn State.history(self, number: BoardNumber) -> List<Reading> {
+  claim if @is_valid() { @has_history(number, result) }
+
+  // The proof of their order goes by the keys, which `values` would leave out.
+  rows = @readings.all().under(number).to_list()
+  prove every j in 0..rows.size {
+    every i in 0..j { rows[i].0 < rows[j].0 }
+  }
+
+  prove every row in rows { row.0.0 == number }
+  prove every row in rows { @readings.row(row.0) == row.1 }
+
+  // Most boards have none withdrawn, and this spares them a lookup for each reading.
+  if @withdrawals.count_under(number) == 0 { return rows.map(row => row.1) }
+
+  counted = rows.filter(row => not @withdrawals.has(row.0))
+  prove every at: Moment {
+    if @readings.row((number, at)) is some(reading) { rows.has(((number, at), reading)) }
+  }
+
+  prove every at: Moment {
+    if @readings.row((number, at)) is some(reading) and not @is_withdrawn(number, at) {
+      counted.has(((number, at), reading))
+    }
+  }
+
+  counted.map(row => row.1)
+}
+
+// These are all of the board's readings that haven't been withdrawn and no others, each once, in
+// order of time.
+pub spec fn State.has_history(self, number: BoardNumber, history: [Reading]) -> Bool {
+  (every at: Moment {
+    if @readings.row((number, at)) is some(reading) and not @is_withdrawn(number, at) {
+      history.has(reading)
+    }
+  })
+    and (every reading in history { @readings.row((number, reading.at)) == reading })
+    and (every reading in history { not @is_withdrawn(number, reading.at) })
+    and board.are_in_order(history)
+}
+
+// Each reading is saved under its own time. That's so in a new server, and every change keeps it
+// so.
+pub spec fn State.is_valid(self) -> Bool {
+  every key: (BoardNumber, Moment) {
+    if @readings.row(key) is some(reading) { reading.at == key.1 }
+  }
+}

@@ -24,54 +24,43 @@ pub State is store.Tables
 pub const database = saved_state.Database<State>.new()
 
 pub State is saved_state.Stored {
+  // A change that broke a rule wouldn't be saved, and it's proved that no request makes one. Each
+  // has its own `keeps_rule` and `proved require`, so that a failed proof or a review can name it.
   fn rules(before: State, after: State, edit tx: saved_state.Tx) {
-    are_fixed = after.readings.all_old_rows(before.readings, _ => false)
-    kept_fixed = tx.keeps_rule("a reading is never changed or removed", are_fixed)
-    proved require kept_fixed
+    var kept =
+      tx.keeps_rule("a reading is never changed or removed", keeps_every_reading(before, after))
+    proved require kept
+    kept =
+      tx.keeps_rule("a reading is saved under its own time", keys_readings_by_time(before, after))
+    proved require kept
+    kept = tx.keeps_rule("a reading belongs to a board", reads_known_boards(before, after))
+    proved require kept
+    kept = tx.keeps_rule("a withdrawal is never undone", keeps_every_withdrawal(before, after))
+    proved require kept
+    kept =
+      tx.keeps_rule("a withdrawal belongs to a reading", withdraws_saved_readings(before, after))
+    proved require kept
 
-    // Keys are unique, so this leaves no place for a second copy of a reading.
-    are_under_own_time =
-      after.readings.all_changes(before.readings, (key, _, row) => row?.at == key.1)
-    kept_once = tx.keeps_rule("a reading is saved under its own time", are_under_own_time)
-    proved require kept_once
-
-    have_boards =
-      after.readings.all_changes(before.readings, (key, _, _) => after.boards.has(key.0))
-    kept_board = tx.keeps_rule("a reading belongs to a board", have_boards)
-    proved require kept_board
-
-    are_final = after.withdrawals.all_old_rows(before.withdrawals, _ => false)
-    kept_final = tx.keeps_rule("a withdrawal is never undone", are_final)
-    proved require kept_final
-
-    have_readings =
-      after.withdrawals.all_changes(before.withdrawals, (key, _, _) => after.readings.has(key))
-    kept_reading = tx.keeps_rule("a withdrawal belongs to a reading", have_readings)
-    proved require kept_reading
-
-    are_kept = after.boards.all_changes(before.boards, (_, _, board) => board is not none)
-    kept_boards = tx.keeps_rule("a board is never removed", are_kept)
-    proved require kept_boards
-
-    are_later = after.boards.all_changes(before.boards, (_, was, now) => keeps_latest(was, now))
-    kept_latest = tx.keeps_rule("a description is only replaced by a later one", are_later)
-    proved require kept_latest
-
-    are_dated = after.boards.all_changes(before.boards, (_, was, now) => dates_its_move(was, now))
-    kept_moves = tx.keeps_rule("a board's time of moving changes with its room", are_dated)
-    proved require kept_moves
-
-    are_newer = after.pieces.all_changes(before.pieces, (_, was, now) => keeps_piece(was, now))
-    kept_pieces = tx.keeps_rule("a piece is never removed, or replaced by an older one", are_newer)
-    proved require kept_pieces
-
-    are_described = after.pieces.all_new_values(
-      before.pieces,
-      piece => piece.boards,
-      numbers => numbers.all(number => after.boards.has(number)),
+    kept = tx.keeps_rule("a board is never removed", keeps_every_board(before, after))
+    proved require kept
+    kept = tx.keeps_rule(
+      "a description is only replaced by a later one",
+      keeps_latest_descriptions(before, after),
     )
-    kept_described = tx.keeps_rule("a piece's boards have been described", are_described)
-    proved require kept_described
+    proved require kept
+    kept = tx.keeps_rule(
+      "a board's time of moving changes with its room",
+      dates_every_move(before, after),
+    )
+    proved require kept
+
+    kept = tx.keeps_rule(
+      "a piece is never removed, or replaced by an older one",
+      keeps_latest_pieces(before, after),
+    )
+    proved require kept
+    kept = tx.keeps_rule("a piece's boards have been described", plans_known_boards(before, after))
+    proved require kept
 
     if not tx.skips_proof {
       proved require if before.is_valid() { after.is_valid() }

@@ -37,19 +37,29 @@ pub fn State.describe(edit self, number: BoardNumber, description: Description) 
   @boards.put(number, Board { description, moved_at })
 }
 
-fn keeps_latest(before: Board?, after: Board?) -> Bool {
-  was = before else return true
-  now = after else return true
-  now.description == was.description or now.description.at > was.description.at
+// The rules that a change has to keep, which `rules` in ../state.stet lists
+
+fn keeps_every_board(before: State, after: State) -> Bool {
+  after.boards.all_changes(before.boards, (_, _, board) => board is not none)
+}
+
+fn keeps_latest_descriptions(before: State, after: State) -> Bool {
+  after.boards.all_changes(before.boards, (_, old_row, new_row) => {
+    was = old_row else return true
+    now = new_row else return true
+    now.description == was.description or now.description.at > was.description.at
+  })
 }
 
 // The time of the move decides which readings are on the board's curve.
-fn dates_its_move(before: Board?, after: Board?) -> Bool {
-  now = after else return true
-  was = before else return now.moved_at is none
-  if now.description.room == was.description.room {
-    now.moved_at == was.moved_at
-  } else {
-    now.moved_at == now.description.at
-  }
+fn dates_every_move(before: State, after: State) -> Bool {
+  after.boards.all_changes(before.boards, (_, old_row, new_row) => {
+    now = new_row else return true
+    was = old_row else return now.moved_at is none
+    if now.description.room == was.description.room {
+      now.moved_at == was.moved_at
+    } else {
+      now.moved_at == now.description.at
+    }
+  })
 }

@@ -61,9 +61,21 @@ pub fn State.piece_with(self, number: BoardNumber) -> PieceNumber? {
   @pieces.find(it => it.board, number).map(row => row.0)
 }
 
-fn keeps_piece(before: Piece?, after: Piece?) -> Bool {
-  was = before else return true
-  after is some(now) and (now == was or now.at > was.at)
+// The rules that a change has to keep, which `rules` in ../state.stet lists
+
+fn keeps_latest_pieces(before: State, after: State) -> Bool {
+  after.pieces.all_changes(before.pieces, (_, old_row, new_row) => {
+    was = old_row else return true
+    new_row is some(now) and (now == was or now.at > was.at)
+  })
+}
+
+fn plans_known_boards(before: State, after: State) -> Bool {
+  after.pieces.all_new_values(
+    before.pieces,
+    piece => piece.boards,
+    numbers => numbers.all(number => after.boards.has(number)),
+  )
 }
 
 // A board is never in two pieces.

@@ -122,6 +122,29 @@ pub spec fn State.has_history(self, number: BoardNumber, history: [Reading]) -> 
     and board.are_in_order(history)
 }
 
+// The rules that a change has to keep, which `rules` in ../state.stet lists
+
+fn keeps_every_reading(before: State, after: State) -> Bool {
+  after.readings.all_old_rows(before.readings, _ => false)
+}
+
+// Keys are unique, so this leaves no place for a second copy of a reading.
+fn keys_readings_by_time(before: State, after: State) -> Bool {
+  after.readings.all_changes(before.readings, (key, _, row) => row?.at == key.1)
+}
+
+fn reads_known_boards(before: State, after: State) -> Bool {
+  after.readings.all_changes(before.readings, (key, _, _) => after.boards.has(key.0))
+}
+
+fn keeps_every_withdrawal(before: State, after: State) -> Bool {
+  after.withdrawals.all_old_rows(before.withdrawals, _ => false)
+}
+
+fn withdraws_saved_readings(before: State, after: State) -> Bool {
+  after.withdrawals.all_changes(before.withdrawals, (key, _, _) => after.readings.has(key))
+}
+
 // Each reading is saved under its own time. That's so in a new server, and every change keeps it
 // so.
 pub spec fn State.is_valid(self) -> Bool {

@@ -79,7 +79,7 @@ pub fn run(edit state: State, tables: Tables, change: Change, now: Moment) -> Te
   claim if succeeds and change is :measure(number, reading, destination) {
     facts_unless_future_reading(state, tables, number, destination, now) returns facts
       and result == protocol.report_text(report.of(reading, facts))
-      and if (old state).is_valid() {
+      and if (old state).has_readings_under_own_times() {
         state.has_history(number, facts.history) and facts.history.has(reading)
       }
   }

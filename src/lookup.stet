@@ -17,7 +17,10 @@ pub fn facts_unless_future_reading(
 ) -> Facts fails Refusal {
   // The board is the one that was asked about, with its whole history.
   claim if succeeds { state.boards.row(number) == result.board }
-  claim if succeeds and state.is_valid() { state.has_history(number, result.history) }
+  claim if succeeds and state.has_readings_under_own_times() {
+    state.has_history(number, result.history)
+  }
+
   claim if succeeds { result.is_full == not state.may_add_reading(number) }
 
   // The candidates and the room are its own.

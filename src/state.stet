@@ -10,13 +10,13 @@ import ./units { BoardNumber, PieceNumber }
 
 pub type State {
   pub readonly boards: store.Table<BoardNumber, Board> = store.Table(),
-  pub readonly readings: store.Table<(BoardNumber, Moment), Reading> = store.Table(),
+  pub readonly readings: store.Table<ReadingKey, Reading> = store.Table(),
   pub readonly pieces: store.Table<PieceNumber, Piece, store.InMemory, PieceIndexes> =
     store.Table(),
 
   // The keys of the readings that no longer count. Those stay in `readings`, so that a late copy of
   // one isn't taken for a new reading.
-  pub readonly withdrawals: store.Table<(BoardNumber, Moment), ()> = store.Table(),
+  pub readonly withdrawals: store.Table<ReadingKey, ()> = store.Table(),
 }
 
 pub State is store.Tables
@@ -63,10 +63,11 @@ pub State is saved_state.Stored {
     proved require kept
 
     if not tx.skips_proof {
-      proved require if before.is_valid() { after.is_valid() }
+      proved require if before.has_readings_under_own_times() {
+        after.has_readings_under_own_times()
+      }
+
       proved require if before.shares_no_board() { after.shares_no_board() }
     }
   }
 }
-
-pub proof fn new_state_is_valid() { claim State {}.is_valid() and State {}.shares_no_board() }

@@ -15,7 +15,7 @@ pub proof fn withdrawn_readings_have_no_say(
   destination: Name,
   now: Moment,
 ) {
-  require one.is_valid(), other.is_valid()
+  require one.has_readings_under_own_times(), other.has_readings_under_own_times()
   require identical(one.boards.row(number), other.boards.row(number))
   require every at: Moment { counted(one, number, at) == counted(other, number, at) }
 

@@ -58,7 +58,7 @@ pub fn State.plan(edit self, number: PieceNumber, planned: Piece) {
 pub fn State.piece_with(self, number: BoardNumber) -> PieceNumber? {
   claim every holder: PieceNumber { @is_in_piece(number, holder) == (result == holder) }
 
-  @pieces.find(it => it.board, number).map(row => row.0)
+  @pieces.find(it => it.board, number).map(((holder, _)) => holder)
 }
 
 // The rules that a change has to keep, which `rules` in ../state.stet lists
@@ -92,3 +92,5 @@ pub spec fn State.shares_no_board(self) -> Bool {
 pub spec fn State.is_in_piece(self, number: BoardNumber, holder: PieceNumber) -> Bool {
   @pieces.row(holder) is some(found) and found.boards.has(number)
 }
+
+pub proof fn new_state_shares_no_board() { claim State {}.shares_no_board() }

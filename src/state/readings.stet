@@ -4,6 +4,9 @@ part of state
 const max_readings = 1_000_000
 const max_readings_per_board = 10_000
 
+// A board and a time identify a reading. The key is a tuple so that `under` finds a board's rows.
+pub type ReadingKey = (BoardNumber, Moment)
+
 // The reading hasn't been withdrawn. And it's there already, or else its time is free and there's
 // room for it.
 pub spec fn State.may_record(self, number: BoardNumber, reading: Reading) -> Bool {
@@ -75,27 +78,31 @@ pub fn State.newest_after(self, number: BoardNumber, limit: Moment) -> Moment? {
   }
 
   later = @readings.all().under(number).after((number, limit)).keys()
-  prove every key in later { key.0 == number }
-  later.last_where(key => not @withdrawals.has(key)).map(key => key.1)
+  prove every (owner, _) in later { owner == number }
+  later.last_where(key => not @withdrawals.has(key)).map(((_, at)) => at)
 }
 
 // Returns a board's readings that haven't been withdrawn, oldest first.
 pub fn State.history(self, number: BoardNumber) -> List<Reading> {
-  claim if @is_valid() { @has_history(number, result) }
+  claim if @has_readings_under_own_times() { @has_history(number, result) }
 
   // The proof of their order goes by the keys, which `values` would leave out.
   rows = @readings.all().under(number).to_list()
   prove every j in 0..rows.size {
-    every i in 0..j { rows[i].0 < rows[j].0 }
+    every i in 0..j {
+      (earlier_key, _) = rows[i]
+      (later_key, _) = rows[j]
+      earlier_key < later_key
+    }
   }
 
-  prove every row in rows { row.0.0 == number }
-  prove every row in rows { @readings.row(row.0) == row.1 }
+  prove every ((owner, _), _) in rows { owner == number }
+  prove every (key, reading) in rows { @readings.row(key) == reading }
 
   // Most boards have none withdrawn, and this spares them a lookup for each reading.
-  if @withdrawals.count_under(number) == 0 { return rows.map(row => row.1) }
+  if @withdrawals.count_under(number) == 0 { return rows.map(((_, reading)) => reading) }
 
-  counted = rows.filter(row => not @withdrawals.has(row.0))
+  counted = rows.filter(((key, _)) => not @withdrawals.has(key))
   prove every at: Moment {
     if @readings.row((number, at)) is some(reading) { rows.has(((number, at), reading)) }
   }
@@ -106,7 +113,7 @@ pub fn State.history(self, number: BoardNumber) -> List<Reading> {
     }
   }
 
-  counted.map(row => row.1)
+  counted.map(((_, reading)) => reading)
 }
 
 // These are all of the board's readings that haven't been withdrawn and no others, each once, in
@@ -130,11 +137,11 @@ fn keeps_every_reading(before: State, after: State) -> Bool {
 
 // Keys are unique, so this leaves no place for a second copy of a reading.
 fn keys_readings_by_time(before: State, after: State) -> Bool {
-  after.readings.all_changes(before.readings, (key, _, row) => row?.at == key.1)
+  after.readings.all_changes(before.readings, ((_, at), _, reading) => reading?.at == at)
 }
 
 fn reads_known_boards(before: State, after: State) -> Bool {
-  after.readings.all_changes(before.readings, (key, _, _) => after.boards.has(key.0))
+  after.readings.all_changes(before.readings, ((number, _), _, _) => after.boards.has(number))
 }
 
 fn keeps_every_withdrawal(before: State, after: State) -> Bool {
@@ -145,10 +152,14 @@ fn withdraws_saved_readings(before: State, after: State) -> Bool {
   after.withdrawals.all_changes(before.withdrawals, (key, _, _) => after.readings.has(key))
 }
 
-// Each reading is saved under its own time. That's so in a new server, and every change keeps it
-// so.
-pub spec fn State.is_valid(self) -> Bool {
-  every key: (BoardNumber, Moment) {
-    if @readings.row(key) is some(reading) { reading.at == key.1 }
+// This is so in a new server, and every change keeps it so.
+pub spec fn State.has_readings_under_own_times(self) -> Bool {
+  every key: ReadingKey {
+    (_, at) = key
+    if @readings.row(key) is some(reading) { reading.at == at }
   }
+}
+
+pub proof fn new_state_has_readings_under_own_times() {
+  claim State {}.has_readings_under_own_times()
 }

@@ -54,27 +54,8 @@ pub fn of(reading: Reading, facts: Facts) -> Report {
   // The limit and the count are those that the verdict goes by.
   claim result.limit == limit and result.readings == facts.history.size
 
-  // A board is never called ready on one reading alone, nor while its newest is too wet.
-  claim if result.verdict is :ready {
-    any first in facts.history {
-      any second in facts.history {
-        second.at - first.at >= 12h
-          and readiness.reads_dry(first, facts.candidates, limit)
-          and readiness.reads_dry(second, facts.candidates, limit)
-      }
-    }
-  }
-
-  claim if result.verdict is :ready {
-    every newest in facts.history {
-      if every other in facts.history { other.at <= newest.at } {
-        readiness.reads_dry(newest, facts.candidates, limit)
-      }
-    }
-  }
-
-  // Nor on one fresh visit alone. It was also dry from 12 hours to 35 days before its newest
-  // reading, and hasn't been wet since.
+  // A board is never called ready on one reading alone, or on one fresh visit. It was also dry from
+  // 12 hours to 35 days before its newest reading, and hasn't been wet since, the newest included.
   claim if result.verdict is :ready {
     any earlier in facts.history {
       (any later in facts.history { later.at - earlier.at >= 12h })

@@ -66,12 +66,12 @@ proof fn dry_visits_stay_dry(
   limit: Percent,
 ) {
   require are_raised(low, high)
-  claim if readiness.has_two_dry_visits(high, candidates, limit) {
-    readiness.has_two_dry_visits(low, candidates, limit)
+  claim if readiness.has_two_dry_visits_spec(high, candidates, limit) {
+    readiness.has_two_dry_visits_spec(low, candidates, limit)
   }
 
-  claim if readiness.has_dry_last_visit(high, candidates, limit) {
-    readiness.has_dry_last_visit(low, candidates, limit)
+  claim if readiness.has_dry_last_visit_spec(high, candidates, limit) {
+    readiness.has_dry_last_visit_spec(low, candidates, limit)
   }
 
   prove every i in 0..low.size {

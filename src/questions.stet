@@ -39,12 +39,12 @@ pub fn answer(state: State, tables: Tables, question: Question, now: Moment) -> 
     state.pieces.row(number) is some(piece)
       and result.starts_with("READY ")
         == (not piece.boards.is_empty() and every it in piece.boards {
-          is_called_ready(state, tables, it, piece.destination, now)
+          status_says_ready_spec(state, tables, it, piece.destination, now)
         })
   }
 
   claim if succeeds and question is :status(number, _, destination) {
-    result.starts_with("READY ") == is_called_ready(state, tables, number, destination, now)
+    result.starts_with("READY ") == status_says_ready_spec(state, tables, number, destination, now)
   }
 
   claim if succeeds and question is :check(number, _) {
@@ -85,12 +85,12 @@ fn free_boards(
 ) -> List<BoardNumber> {
   claim result.size <= 51 and piece.are_rising(result)
   claim every number in result {
-    number >= first and is_in_stock(state, tables, number, destination, now)
+    number >= first and is_in_stock_spec(state, tables, number, destination, now)
   }
 
   // None is left out, unless it comes after all 51.
   claim every number: BoardNumber {
-    if number >= first and is_in_stock(state, tables, number, destination, now) {
+    if number >= first and is_in_stock_spec(state, tables, number, destination, now) {
       result.has(number) or (result.size == 51 and number > result[50])
     }
   }
@@ -100,7 +100,7 @@ fn free_boards(
   prove every number in numbers { number >= first }
   prove piece.are_rising(numbers)
   prove every number: BoardNumber {
-    if number >= first and is_in_stock(state, tables, number, destination, now) {
+    if number >= first and is_in_stock_spec(state, tables, number, destination, now) {
       numbers.has(number)
     }
   }
@@ -108,24 +108,24 @@ fn free_boards(
   for at, number in numbers {
     invariant found.size <= 50
     invariant every i in 0..at {
-      if is_in_stock(state, tables, numbers[i], destination, now) { found.has(numbers[i]) }
+      if is_in_stock_spec(state, tables, numbers[i], destination, now) { found.has(numbers[i]) }
     }
 
-    if is_free(state, tables, number, destination, now) { found.push(number) }
+    if is_in_stock(state, tables, number, destination, now) { found.push(number) }
     if found.size > protocol.max_listed { break }
   }
 
   found
 }
 
-fn is_free(
+fn is_in_stock(
   state: State,
   tables: Tables,
   number: BoardNumber,
   destination: Name,
   now: Moment,
 ) -> Bool {
-  claim result == is_in_stock(state, tables, number, destination, now)
+  claim result == is_in_stock_spec(state, tables, number, destination, now)
 
   if state.piece_with(number) is not none { return false }
 
@@ -134,7 +134,7 @@ fn is_free(
     return false
   }
 
-  status.is_ready(facts, now)
+  status.is_still_ready(facts, now)
 }
 
 fn statuses_in(state: State, tables: Tables, piece: Piece, now: Moment) -> List<Status>
@@ -185,7 +185,9 @@ spec fn can_look_up(
     and not has_future_reading(state, number, now)
 }
 
-spec fn is_called_ready(
+// This is `status.is_still_ready_spec` for a saved board, which also has to be one that STATUS
+// answers for.
+spec fn status_says_ready_spec(
   state: State,
   tables: Tables,
   number: BoardNumber,
@@ -195,16 +197,16 @@ spec fn is_called_ready(
   state.may_add_reading(number)
     and not has_future_reading(state, number, now)
     and facts_unless_future_reading(state, tables, number, destination, now) returns facts
-    and status.is_ready_now(facts, now)
+    and status.is_still_ready_spec(facts, now)
 }
 
-spec fn is_in_stock(
+spec fn is_in_stock_spec(
   state: State,
   tables: Tables,
   number: BoardNumber,
   destination: Name,
   now: Moment,
 ) -> Bool {
-  is_called_ready(state, tables, number, destination, now)
+  status_says_ready_spec(state, tables, number, destination, now)
     and every holder: PieceNumber { not state.is_in_piece(number, holder) }
 }

@@ -23,8 +23,8 @@ pub fn can_dry(room: Room, limit: Percent) -> Bool { room.settles_at < limit }
 
 // A board is ready once it has been dry at its last two visits, whichever candidate it is, unless
 // they're too far apart.
-pub fn is_ready(history: [Reading], candidates: [Species], limit: Percent) -> Bool {
-  claim result == has_two_dry_visits(history, candidates, limit)
+pub fn has_two_dry_visits(history: [Reading], candidates: [Species], limit: Percent) -> Bool {
+  claim result == has_two_dry_visits_spec(history, candidates, limit)
 
   newest = history.max_by(reading => reading.at) else return false
   earlier = history.filter(reading => newest.at - reading.at >= visit_length)
@@ -33,8 +33,8 @@ pub fn is_ready(history: [Reading], candidates: [Species], limit: Percent) -> Bo
     and is_dry_from_visit(previous.at, history, candidates, limit)
 }
 
-pub fn is_last_visit_dry(history: [Reading], candidates: [Species], limit: Percent) -> Bool {
-  claim result == has_dry_last_visit(history, candidates, limit)
+pub fn has_dry_last_visit(history: [Reading], candidates: [Species], limit: Percent) -> Bool {
+  claim result == has_dry_last_visit_spec(history, candidates, limit)
 
   newest = history.max_by(reading => reading.at) else return false
   is_dry_from_visit(newest.at, history, candidates, limit)
@@ -55,7 +55,11 @@ fn is_dry_from_visit(
 
 // A reading is from 12 hours to 35 days before the newest, and none has been too wet since 12 hours
 // before it.
-pub spec fn has_two_dry_visits(history: [Reading], candidates: [Species], limit: Percent) -> Bool {
+pub spec fn has_two_dry_visits_spec(
+  history: [Reading],
+  candidates: [Species],
+  limit: Percent,
+) -> Bool {
   any first in history {
     (any second in history { second.at - first.at >= 12h }) and every reading in history {
       reading.at - first.at <= 24h * 35
@@ -65,7 +69,11 @@ pub spec fn has_two_dry_visits(history: [Reading], candidates: [Species], limit:
 }
 
 // There's a reading, and none has been too wet since 12 hours before the newest.
-pub spec fn has_dry_last_visit(history: [Reading], candidates: [Species], limit: Percent) -> Bool {
+pub spec fn has_dry_last_visit_spec(
+  history: [Reading],
+  candidates: [Species],
+  limit: Percent,
+) -> Bool {
   any newest in history {
     every reading in history {
       reading.at <= newest.at

@@ -20,7 +20,7 @@ fn is_ready_after(
     temperature: 20,
   })
 
-  is_ready(history, candidates, 10)
+  has_two_dry_visits(history, candidates, 10)
 }
 
 test "one visit is never enough" {

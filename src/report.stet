@@ -1,5 +1,5 @@
 // What the server tells a meter about one reading.
-part higher_readings, two_visits
+part first_date, higher_readings
 
 import time
 import ./air { Destination, Room }
@@ -42,8 +42,8 @@ pub data Report {
 // The verdict goes by the history alone. The moisture and the width change are the reading's own.
 pub fn of(reading: Reading, facts: Facts) -> Report {
   spec limit = facts.destination.settles_at + 2
-  spec is_ready = readiness.has_two_dry_visits(facts.history, facts.candidates, limit)
-  spec looks_dry = readiness.has_dry_last_visit(facts.history, facts.candidates, limit)
+  spec is_ready = readiness.has_two_dry_visits_spec(facts.history, facts.candidates, limit)
+  spec looks_dry = readiness.has_dry_last_visit_spec(facts.history, facts.candidates, limit)
   spec can_dry = facts.room.settles_at < limit
 
   claim (result.verdict is :ready) == is_ready
@@ -113,9 +113,9 @@ pub proof fn sent_reading_has_no_say(sent: Reading, another: Reading, facts: Fac
 
 fn verdict(facts: Facts) -> Verdict {
   limit = readiness.limit_for(facts.destination)
-  if readiness.is_ready(facts.history, facts.candidates, limit) { return :ready }
+  if readiness.has_two_dry_visits(facts.history, facts.candidates, limit) { return :ready }
   if not readiness.can_dry(facts.room, limit) { return :needs_drier_room(facts.best_room) }
-  if readiness.is_last_visit_dry(facts.history, facts.candidates, limit) {
+  if readiness.has_dry_last_visit(facts.history, facts.candidates, limit) {
     return :needs_confirming
   }
 
@@ -142,7 +142,7 @@ fn verdict_by_curves(facts: Facts, limit: Percent) -> Verdict {
   claim follows_curves(result, facts, limit)
   claim if result is :drying(_) and board.are_in_order(facts.history) {
     has_two_visits_in_room(facts)
-      or readiness.has_dry_last_visit(facts.history, facts.candidates, limit)
+      or readiness.has_dry_last_visit_spec(facts.history, facts.candidates, limit)
   }
 
   forecasts =
@@ -155,7 +155,7 @@ fn verdict_by_curves(facts: Facts, limit: Percent) -> Verdict {
 
   prove if board.are_in_order(facts.history) and (every it in forecasts { it is :dry_on(_) }) {
     has_two_visits_in_room(facts)
-      or readiness.has_dry_last_visit(facts.history, facts.candidates, limit)
+      or readiness.has_dry_last_visit_spec(facts.history, facts.candidates, limit)
   } by {
     date_takes_two_visits(facts, limit)
   }

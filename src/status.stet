@@ -34,12 +34,15 @@ pub fn of(facts: Facts, now: Moment) -> Status {
     }
   }
 
-  claim (result.verdict() is :ready) == is_ready_now(facts, now)
+  claim (result.verdict() is :ready) == is_still_ready_spec(facts, now)
 
   // No board is called ready that READ wouldn't, or that hasn't been measured for over 35 days.
   claim if result.verdict() is :ready {
-    readiness.has_two_dry_visits(facts.history, facts.candidates, facts.destination.settles_at + 2)
-      and any reading in facts.history { now - reading.at <= 24h * 35 }
+    readiness.has_two_dry_visits_spec(
+      facts.history,
+      facts.candidates,
+      facts.destination.settles_at + 2,
+    ) and any reading in facts.history { now - reading.at <= 24h * 35 }
   }
 
   // Nobody is told to wait for a date that has gone by.
@@ -57,13 +60,18 @@ pub fn of(facts: Facts, now: Moment) -> Status {
   :measured(latest, time.date(newest.at))
 }
 
-// This fits no curves, which would take too long for every board in a full server.
-pub fn is_ready(facts: Facts, now: Moment) -> Bool {
-  claim result == is_ready_now(facts, now)
+// Returns whether `of` would say READY. It fits no curves, which would take too long for every
+// board in a full server.
+pub fn is_still_ready(facts: Facts, now: Moment) -> Bool {
+  claim result == is_still_ready_spec(facts, now)
 
   newest = facts.history.max_by(it => it.at) else return false
   may_still_be_dry(newest, facts, now)
-    and readiness.is_ready(facts.history, facts.candidates, readiness.limit_for(facts.destination))
+    and readiness.has_two_dry_visits(
+      facts.history,
+      facts.candidates,
+      readiness.limit_for(facts.destination),
+    )
 }
 
 fn may_still_be_dry(newest: Reading, facts: Facts, now: Moment) -> Bool {
@@ -76,8 +84,12 @@ fn may_still_be_dry(newest: Reading, facts: Facts, now: Moment) -> Bool {
 }
 
 // READ would call it ready, and that isn't out of date.
-pub spec fn is_ready_now(facts: Facts, now: Moment) -> Bool {
-  readiness.has_two_dry_visits(facts.history, facts.candidates, facts.destination.settles_at + 2)
+pub spec fn is_still_ready_spec(facts: Facts, now: Moment) -> Bool {
+  readiness.has_two_dry_visits_spec(
+    facts.history,
+    facts.candidates,
+    facts.destination.settles_at + 2,
+  )
     and facts.history.max_by(it => it.at) is some(newest)
     and not is_out_of_date(:ready, newest, facts, now)
 }

@@ -59,6 +59,6 @@ test "a full board is due in place of READY or CONFIRM, and keeps any other answ
   )
   usual = of(facts, newest_at).verdict()
   full = Facts { ..facts, is_full: true }
-  expect usual is not :due and not is_ready(full, newest_at)
+  expect usual is not :due and not is_still_ready(full, newest_at)
   expect of(full, newest_at).verdict() == if is_due { :due } else { usual }
 }

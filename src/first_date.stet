@@ -20,16 +20,23 @@ proof fn date_takes_two_visits(facts: Facts, limit: Percent) {
   require board.are_in_order(facts.history)
   require every it in facts.candidates { curve.can_give_date(visits_since_move(facts, it), limit) }
   claim has_two_visits_in_room(facts)
-    or readiness.has_dry_last_visit(facts.history, facts.candidates, limit)
+    or readiness.has_dry_last_visit_spec(facts.history, facts.candidates, limit)
 
   if has_two_visits_in_room(facts) { return }
 
-  prove every it in facts.candidates { is_dry_at_last_visit(facts.history, it, limit) } by {
+  prove every it in facts.candidates {
+    candidate_has_dry_last_visit_spec(facts.history, it, limit)
+  } by {
     last_visit_is_dry(facts, it, limit)
   }
 }
 
-spec fn is_dry_at_last_visit(history: [Reading], species: Species, limit: Percent) -> Bool {
+// This is `readiness.has_dry_last_visit_spec` for one candidate, and a history that's in order.
+spec fn candidate_has_dry_last_visit_spec(
+  history: [Reading],
+  species: Species,
+  limit: Percent,
+) -> Bool {
   history.size > 0 and every reading in history {
     if history[history.size - 1].at - reading.at < 12h {
       species.moisture(reading.value, reading.temperature) <= limit
@@ -41,5 +48,5 @@ proof fn last_visit_is_dry(facts: Facts, species: Species, limit: Percent) {
   require board.are_in_order(facts.history)
   require curve.can_give_date(visits_since_move(facts, species), limit)
   require not curve.span_five_days(visits_since_move(facts, species))
-  claim is_dry_at_last_visit(facts.history, species, limit)
+  claim candidate_has_dry_last_visit_spec(facts.history, species, limit)
 }

@@ -25,7 +25,7 @@ const stall_time = day * 21
 // A curve that takes longer than this is too flat to give a date.
 const max_days_to_dry = 3_650.0
 
-pub type Forecast = dry_on(time.Date) | too_early | stalled
+pub type Forecast = dry_on(time.Date) | measure_again | stalled
 
 pub data Visit { end: Moment, wettest: Moisture }
 
@@ -34,20 +34,20 @@ pub fn forecast(visits: [Visit], room: Room, limit: Percent) -> Forecast {
   proved require room.settles_at < limit
   claim if result is :dry_on(_) { can_give_date(visits, limit) }
 
-  last = visits.first() else return :too_early
+  last = visits.first() else return :measure_again
   if last.wettest <= limit { return :dry_on(time.date(last.end)) }
 
   long_ago = visits.first_where(visit => last.end - visit.end >= stall_time)
   if long_ago is some(visit) and visit.wettest <= last.wettest { return :stalled }
 
-  rate = drying_rate(recent(visits), room, min_gap: min_pair_gap) else return :too_early
+  rate = drying_rate(recent(visits), room, min_gap: min_pair_gap) else return :measure_again
   to_lose = log_excess(last.wettest, room) - log_excess(limit, room)
   if to_lose > rate * max_days_to_dry {
     // A meter may show no change for days on a board that's drying well, so it takes visits that
     // are weeks apart to show a stall.
     long_rate =
-      drying_rate(back_to_long_ago(visits), room, min_gap: stall_time) else return :too_early
-    return if to_lose > long_rate * max_days_to_dry { :stalled } else { :too_early }
+      drying_rate(back_to_long_ago(visits), room, min_gap: stall_time) else return :measure_again
+    return if to_lose > long_rate * max_days_to_dry { :stalled } else { :measure_again }
   }
 
   seconds = (to_lose / rate * day.float_seconds()).to_int() else panic("that's at most ten years")

@@ -39,8 +39,8 @@ test "a board that's dry already is dry on the day of its last visit" {
 }
 
 test "one visit gives no date, however many readings it has" {
-  expect forecast_after([]) == :too_early
-  expect forecast_of([reading(noon(0), 30), reading(noon(0) + 11h, 20)]) == :too_early
+  expect forecast_after([]) == :measure_again
+  expect forecast_of([reading(noon(0), 30), reading(noon(0) + 11h, 20)]) == :measure_again
 }
 
 test "a visit counts by its wettest spot" {
@@ -59,7 +59,7 @@ test "fast drying long ago doesn't hide slow drying now" {
 }
 
 test "a board that isn't getting drier has no date, and has stalled after three weeks" {
-  expect forecast_after([(0, 15), (20, each(15, 16))]) == :too_early
+  expect forecast_after([(0, 15), (20, each(15, 16))]) == :measure_again
   expect forecast_after([(0, 15), (21, each(15, 16))]) == :stalled
   expect forecast_after([(0, 40), (7, 30), (14, 20), (21, 12), (42, 12)]) == :stalled
   expect forecast_after([(0, 30), (100, 29.9)]) == :stalled
@@ -72,12 +72,12 @@ test "a board that only wobbles has stalled, even on a day when it reads low" {
 
 test "a flat week is judged against the visit before it, however long ago that was" {
   week: List<(Int, MeterValue)> = List.filled_by(7, number => (100 + number, 15))
-  expect forecast_after([(0, 30)] + week) == :too_early
+  expect forecast_after([(0, 30)] + week) == :measure_again
   expect forecast_after([(0, 15.1)] + week) == :stalled
 }
 
 test "a visit that was drier than the room isn't on the curve" {
-  expect forecast_after([(0, each(5, 6)), (5, 20)]) == :too_early
+  expect forecast_after([(0, each(5, 6)), (5, 20)]) == :measure_again
   expect forecast_after([(0, 5), (1, 38), (11, 22)]) == dry_on_day(41)
 }
 
@@ -172,15 +172,15 @@ test "readings just 12 hours apart are two visits" {
 
 test "a date takes two visits five days apart, each by its last reading" {
   expect forecast_after([(0, 38), (5, 22)]) == dry_on_day(20)
-  expect forecast_after([(0, 38), (1, 34), (2, 30), (3, 27), (4, 24)]) == :too_early
+  expect forecast_after([(0, 38), (1, 34), (2, 30), (3, 27), (4, 24)]) == :measure_again
   expect forecast_of([reading(noon(0), 38), reading(noon(0) + 1s, 38), reading(noon(5), 22)])
-    == :too_early
+    == :measure_again
 }
 
 test "five close visits give no date once the one before them is over 60 days old" {
   close: List<(Int, MeterValue)> = [(56, 22.4), (57, 22.3), (58, 22.2), (59, 22.1), (60, 22)]
   expect forecast_after([(0, 38)] + close) is :dry_on(_)
-  expect forecast_after([(-1, each(38, 22.1))] + close) == :too_early
+  expect forecast_after([(-1, each(38, 22.1))] + close) == :measure_again
   expect forecast_after([(-1, 22)] + close) == :stalled
 }
 
@@ -209,7 +209,7 @@ fn model_forecast(history: [Reading], wood: Species) -> Forecast {
     left.retain(it => it.at <= end - 12h)
   }
 
-  (now, moisture) = visits.first() else return :too_early
+  (now, moisture) = visits.first() else return :measure_again
   if moisture <= 8.0 { return :dry_on(time.date(now)) }
 
   long_ago = visits.filter(it => it.0 <= now - 24h * 21)
@@ -229,11 +229,11 @@ fn model_forecast(history: [Reading], wood: Species) -> Forecast {
     }
   }
 
-  if halvings_a_second.is_empty() { return :too_early }
+  if halvings_a_second.is_empty() { return :measure_again }
 
   seconds = model_seconds_to_dry(moisture, halvings_a_second) else {
     is_flat = not over_weeks.is_empty() and model_seconds_to_dry(moisture, over_weeks) is none
-    return if is_flat { :stalled } else { :too_early }
+    return if is_flat { :stalled } else { :measure_again }
   }
 
   :dry_on(time.date(now + Duration.from_seconds(seconds)))

@@ -187,7 +187,7 @@ table word_for(verdict: Verdict) -> Str {
   :needs_confirming    => "CONFIRM"
   :drying(_)           => "DRYING"
   :stalled             => "STALLED"
-  :needs_readings      => "MEASURE-AGAIN"
+  :measure_again       => "MEASURE-AGAIN"
   :due                 => "DUE"
 }
 

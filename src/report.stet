@@ -28,7 +28,7 @@ pub type Verdict =
   | needs_confirming  // It looks dry, but has only had one dry visit.
   | drying(ready_on: Span<time.Date>)
   | stalled
-  | needs_readings
+  | measure_again
   | due  // It has to be measured before anything can be said. Only a question gets this.
 
 pub data Report {
@@ -129,7 +129,7 @@ fn combine(forecasts: [Forecast]) -> Verdict {
   claim sums_up(result, forecasts)
 
   if forecasts.any(it => it is :stalled) { return :stalled }
-  if forecasts.any(it => it is :too_early) { return :needs_readings }
+  if forecasts.any(it => it is :measure_again) { return :measure_again }
   :drying(span.covering(forecasts.filter_map(it => if it is :dry_on(date) {
     some(date)
   } else {
@@ -219,7 +219,7 @@ spec fn sums_up(answer: Verdict, forecasts: [Forecast]) -> Bool {
       and forecasts.has(:dry_on(dates.low))
       and forecasts.has(:dry_on(dates.high))
     :stalled => forecasts.has(:stalled)
-    :needs_readings => forecasts.has(:too_early) and not forecasts.has(:stalled)
+    :measure_again => forecasts.has(:measure_again) and not forecasts.has(:stalled)
     else => false
   }
 }

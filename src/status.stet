@@ -53,7 +53,7 @@ pub fn of(facts: Facts, now: Moment) -> Status {
   is_due = match latest.verdict {
     :ready | :needs_confirming => not may_still_be_dry(newest, facts, now)
     :drying(dates) => now - newest.at > max_age or dates.high < time.date(now)
-    :needs_drier_room(_) | :stalled | :needs_readings | :due => false
+    :needs_drier_room(_) | :stalled | :measure_again | :due => false
   }
 
   if is_due { latest.verdict = :due }

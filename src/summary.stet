@@ -15,7 +15,7 @@ table urgency(verdict: Verdict) -> Int {
   :needs_drier_room(_) => 1
   :stalled             => 2
   :due                 => 3
-  :needs_readings      => 4
+  :measure_again       => 4
   :drying(_)           => 5
   :needs_confirming    => 6
   :ready               => 7
@@ -71,7 +71,7 @@ spec fn is_verdict_for(answer: Verdict, verdicts: [Verdict]) -> Bool {
 
   if verdicts.has(:stalled) { return answer is :stalled }
   if verdicts.has(:due) { return answer is :due }
-  if verdicts.has(:needs_readings) { return answer is :needs_readings }
+  if verdicts.has(:measure_again) { return answer is :measure_again }
   if any it in verdicts { it is :drying(_) } {
     return answer is :drying(dates) and has_latest_ends(dates, verdicts)
   }

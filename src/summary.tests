@@ -9,7 +9,7 @@ test "of two answers, a piece gets the one that comes first, whichever board has
     :needs_drier_room("dry-room"),
     :stalled,
     :due,
-    :needs_readings,
+    :measure_again,
     drying(1, 2),
     :needs_confirming,
     :ready,

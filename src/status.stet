@@ -38,11 +38,9 @@ pub fn of(facts: Facts, now: Moment) -> Status {
 
   // No board is called ready that READ wouldn't, or that hasn't been measured for over 35 days.
   claim if result.verdict() is :ready {
-    readiness.has_two_dry_visits_spec(
-      facts.history,
-      facts.candidates,
-      facts.destination.settles_at + 2,
-    ) and any reading in facts.history { now - reading.at <= 24h * 35 }
+    limit = facts.destination.settles_at + 2
+    readiness.has_two_dry_visits_spec(facts.history, facts.candidates, limit)
+      and any reading in facts.history { now - reading.at <= 24h * 35 }
   }
 
   // Nobody is told to wait for a date that has gone by.
@@ -66,12 +64,9 @@ pub fn is_still_ready(facts: Facts, now: Moment) -> Bool {
   claim result == is_still_ready_spec(facts, now)
 
   newest = facts.history.max_by(it => it.at) else return false
+  limit = readiness.limit_for(facts.destination)
   may_still_be_dry(newest, facts, now)
-    and readiness.has_two_dry_visits(
-      facts.history,
-      facts.candidates,
-      readiness.limit_for(facts.destination),
-    )
+    and readiness.has_two_dry_visits(facts.history, facts.candidates, limit)
 }
 
 fn may_still_be_dry(newest: Reading, facts: Facts, now: Moment) -> Bool {
@@ -85,11 +80,8 @@ fn may_still_be_dry(newest: Reading, facts: Facts, now: Moment) -> Bool {
 
 // READ would call it ready, and that isn't out of date.
 pub spec fn is_still_ready_spec(facts: Facts, now: Moment) -> Bool {
-  readiness.has_two_dry_visits_spec(
-    facts.history,
-    facts.candidates,
-    facts.destination.settles_at + 2,
-  )
+  limit = facts.destination.settles_at + 2
+  readiness.has_two_dry_visits_spec(facts.history, facts.candidates, limit)
     and facts.history.max_by(it => it.at) is some(newest)
     and not is_out_of_date(:ready, newest, facts, now)
 }

@@ -1,15 +1,6 @@
 import random
-import ./movement { Movement }
+import ./fixtures { plain_species }
 import ./units { Celsius, MeterValue }
-
-// This species is just as wet as it reads.
-fn plain() -> Species {
-  Species {
-    per_degree: 0,
-    corrections: [species.Correction { reading: 10, moisture: 10 }],
-    movement: Movement { fiber_saturation: 30, radial: 4, tangential: 8 },
-  }
-}
 
 const dry_room: Room = Room { settles_at: 6 }
 
@@ -20,7 +11,7 @@ fn dry_on_day(number: Int) -> Forecast { :dry_on(time.date(noon(number))) }
 fn reading(at: Moment, value: MeterValue) -> Reading { Reading { at, value, temperature: 20 } }
 
 // Wood settles at 6 in the room, and the limit is 8.
-fn forecast_of(history: [Reading], wood: Species = plain()) -> Forecast {
+fn forecast_of(history: [Reading], wood: Species = plain_species()) -> Forecast {
   forecast(visits_in(history, wood), dry_room, 8)
 }
 
@@ -143,7 +134,8 @@ test "a date is never before the last reading" (steps: List<(u8, MeterValue)>, r
     history.push(reading(at, value))
   }
 
-  if forecast(visits_in(history, plain()), Room { settles_at: room }, room + 0.1) is :dry_on(date) {
+  if forecast(visits_in(history, plain_species()), Room { settles_at: room }, room + 0.1)
+      is :dry_on(date) {
     expect date >= time.date(at)
   }
 }
@@ -166,7 +158,7 @@ test "a higher newest reading never brings the date forward, or gives one where 
 
 test "readings just 12 hours apart are two visits" {
   history = [reading(noon(0) - 12h, 38), reading(noon(0), 22)]
-  expect visits_in(history, plain())
+  expect visits_in(history, plain_species())
     == [Visit { end: noon(0), wettest: 22 }, Visit { end: noon(0) - 12h, wettest: 38 }]
 }
 
@@ -268,7 +260,7 @@ test "the forecast agrees with a plain version" (seed: u64) {
     day * 30,
     day * 400,
   ]
-  wood = Species { ..plain(), per_degree: 0.75 }
+  wood = Species { ..plain_species(), per_degree: 0.75 }
   var rng = random.new(seed), history = List<Reading>()
   var at = noon(0) + 17m, tenths = 100 + rng.below(600)
   for _ in 0..12 {

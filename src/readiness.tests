@@ -1,18 +1,9 @@
-import ./movement { Movement }
-
-// This species is `offset` points wetter than it reads.
-fn wetter_by(offset: Percent) -> Species {
-  Species {
-    per_degree: 0,
-    corrections: [species.Correction { reading: 4, moisture: units.MeterValue(offset + 4) }],
-    movement: Movement { fiber_saturation: 30, radial: 4, tangential: 8 },
-  }
-}
+import ./fixtures { plain_species }
 
 // Each reading is an hour and a value, and the limit is 10.
 fn is_ready_after(
   readings: [(Int, units.MeterValue)],
-  candidates: [Species] = [wetter_by(0)],
+  candidates: [Species] = [plain_species()],
 ) -> Bool {
   history = readings.map(((hour, value)) => Reading {
     at: Moment.epoch() + 1h * hour,
@@ -57,7 +48,7 @@ test "a board that gets wet again needs two more dry visits" {
 }
 
 test "an unknown species has to be dry as each candidate" {
-  candidates = [wetter_by(0), wetter_by(2)]
+  candidates = [plain_species(), plain_species(wetter_by: 2)]
   expect not is_ready_after([(0, 9), (24, 9)], candidates)
   expect is_ready_after([(0, 8), (24, 8)], candidates)
 }

@@ -1,7 +1,7 @@
 // board-ready --listen HOST:PORT --tables FOLDER --data FOLDER
 //
-// A UDP server that tells a moisture meter whether a board is dry enough. README.md has the
-// protocol.
+// A UDP server that tells a moisture meter whether a board is dry enough. README.md and NOTES.md
+// have the protocol.
 import cli
 import error
 import net

@@ -86,7 +86,7 @@ pub spec fn is_still_ready_spec(facts: Facts, now: Moment) -> Bool {
     and not is_out_of_date(:ready, newest, facts, now)
 }
 
-// These are the four cases of DUE that README.md lists.
+// These are the four cases of DUE that NOTES.md lists.
 spec fn is_out_of_date(verdict: Verdict, newest: Reading, facts: Facts, now: Moment) -> Bool {
   age = now - newest.at
   has_moved = facts.board.moved_at is some(moved_at) and moved_at > newest.at

@@ -1,7 +1,6 @@
 #!/usr/bin/env python3
 """Backs up and restores the built server's data, by the very commands that README.md shows."""
 import os
-import re
 import shutil
 import subprocess
 import tarfile
@@ -10,11 +9,9 @@ from itertools import count, product
 from pathlib import Path
 from signal import SIGINT
 
-from harness import DAY, TOP, ask, server_running, write_tables
+from harness import DAY, TOP, ask, readme_blocks, server_running, write_tables
 
-readme = (Path(__file__).resolve().parent.parent / "README.md").read_text()
-section = readme.split("## Backing up\n")[1].split("\n## ")[0]
-BACK_UP, RESTORE = re.findall(r"(?:^    .*\n)+", section, re.MULTILINE)
+BACK_UP, RESTORE = readme_blocks("Backing up")
 
 
 def all_that_is_here():

@@ -3,6 +3,7 @@
 Each script starts in an empty folder, with PROGRAM and PORT set. The test runner sees to that.
 """
 import os
+import re
 import signal
 import socket
 import subprocess
@@ -14,6 +15,7 @@ HOUR = 3_600
 DAY = 24 * HOUR
 NOW = int(time.time())
 TOP = Path.cwd()
+PROJECT = Path(__file__).resolve().parent.parent
 ADDRESS = ("127.0.0.1", int(os.environ["PORT"]))
 CANDIDATES = [f"{n:02}".ljust(40, "x") for n in range(16)]  # The most, with the longest names.
 
@@ -28,6 +30,13 @@ TABLES = {
     "rooms": ["name,celsius,humidity", "dry-room,26,33"],
     "destinations": ["name,celsius,humidity", "brasilia,26,33", "atacama,26,10"],
 }
+
+
+def readme_blocks(heading):
+    """Returns the indented blocks in a section of README.md."""
+    readme = (PROJECT / "README.md").read_text()
+    section = readme.split(f"## {heading}\n")[1].split("\n## ")[0]
+    return re.findall(r"^    .*\n(?:\n?    .*\n)*", section, re.MULTILINE)
 
 
 def write_tables():
